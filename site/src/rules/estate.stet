@@ -1,0 +1,70 @@
+// The walls and obligations that one life leaves to all the later ones. Nothing here knows who is
+// remembered, so forgetting someone can't change what the house earns or owes.
+import json { Json }
+import ./stores { Entry, Store }
+import ./times { Times }
+
+// A wall costs grain once and gives in every later life. An obligation is the other way round.
+pub type Kind = wall | obligation
+
+pub const wall_price = 2
+pub const oath_price = 3
+
+pub table Legacy | kind: Kind  | store: Store | title: Str {
+  shared_wall    | :wall       | :standing    | "The wall shared with the Leopards"
+  own_wall       | :wall       | :kin         | "The thick west wall"
+  storeroom      | :wall       | :grain       | "The storeroom wall"
+  roof_room      | :wall       | :kin         | "The room on the roof"
+  buttress       | :wall       | :standing    | "The buttress"
+  painted_wall   | :wall       | :standing    | "The wall of painted cranes"
+  drying_wall    | :wall       | :grain       | "The drying wall"
+  brick_debt     | :obligation | :grain       | "Barley to the Aurochs, for their bricks"
+  seed_debt      | :obligation | :grain       | "First sheaves to the Aurochs"
+  blade_tithe    | :obligation | :grain       | "A basket for the glass carriers"
+  promised_child | :obligation | :kin         | "A child to marry a Leopard"
+  herding_summer | :obligation | :kin         | "One of ours to follow the herds"
+  last_at_feast  | :obligation | :standing    | "The last place at the Aurochs' feast"
+  leopard_roof   | :obligation | :standing    | "Sweeping the Leopards' roof"
+}
+
+// What making it does to the stores at once.
+pub fn Legacy.first_entry(self) -> Entry {
+  match @kind {
+    :wall => Entry { reason: "Feeding the builders", store: :grain, amount: -wall_price }
+    :obligation => Entry { reason: "In return for the oath", store: @store, amount: oath_price }
+  }
+}
+
+// What it does at the start of every later life.
+pub fn Legacy.lasting_entry(self) -> Entry {
+  Entry { reason: @title, store: @store, amount: if @kind == :wall { 1 } else { -1 } }
+}
+
+// `maker` is the number of a life and not a name, since the name may be forgotten.
+pub data Bequest { key legacy: Legacy, maker: Int }
+pub Bequest is Json
+
+// What a generation uses up just by living, which is more when the times are against it.
+pub fn upkeep(times: Times) -> List<Entry> {
+  [
+    wear(:grain, "Mouths to feed", "Mouths to feed in dry years", times.is_dry),
+    wear(:kin, "Fevers and farewells", "Fevers, and no newcomers", times.has_empty_paths),
+    wear(:standing, "Old favors fade", "Old favors fade in a crowd", times.is_crowded),
+  ]
+}
+
+fn wear(store: Store, reason: Str, hard_reason: Str, is_hard: Bool) -> Entry {
+  if is_hard {
+    Entry { reason: hard_reason, store, amount: -2 }
+  } else {
+    Entry { reason, store, amount: -1 }
+  }
+}
+
+// Everything that falls due when a new life begins.
+pub fn dues(bequests: [Bequest], times: Times) -> List<Entry> {
+  claim result.size == 3 + bequests.size
+  claim every i in 0..bequests.size { result[3 + i] == bequests[i].legacy.lasting_entry() }
+
+  upkeep(times) + bequests.map(bequest => bequest.legacy.lasting_entry())
+}
