@@ -115,7 +115,7 @@ pub const spoiled_seed = Story {
     deed: "sowed one small plot and watered it by hand",
     needs: :dry,
     well: "The wide fields all withered, and our little plot did not.",
-    badly: "It was the best growing year in memory, and we had sown a doormat.",
+    badly: "It was the best growing year in memory, and we had sown a patch the size of a mat.",
   },
   joined: Choice {
     label: "Take their seed, for first sheaves forever",
