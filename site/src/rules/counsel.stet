@@ -1,0 +1,76 @@
+// What the dead say about a matter. They go by how alike it is to one of their own, and they aren't
+// told the present times, so they can't allow for what has changed.
+import ./lineage { Life, Lineage, Memory }
+import ./matter { Matter }
+import ./story { Way }
+
+// A respect in which two matters can be alike.
+pub table Echo | weight: Int {
+  topic        | 3
+  party        | 2
+  trouble      | 2
+  very_same    | 1
+}
+
+pub fn Echo.is_between(self, one: Matter, other: Matter) -> Bool {
+  match self {
+    :topic => one.story.topic == other.story.topic
+    :party => one.story.party == other.story.party
+    :trouble => one.story.trouble == other.story.trouble
+    :very_same => one == other
+  }
+}
+
+pub fn likeness(one: Matter, other: Matter) -> Int {
+  Echo.all.sum(echo => if echo.is_between(one, other) { echo.weight } else { 0 })
+}
+
+pub type Stance = urges | warns
+
+pub data Advice { key speaker: Int, memory: Memory, stance: Stance }
+
+// Of two memories that are equally alike, the earlier one comes to mind.
+pub fn advise(ancestor: Life, matter: Matter) -> Advice? {
+  claim (result is none) == ancestor.memories.is_empty()
+  claim if result is some(advice) { is_true_to(ancestor, matter, advice) }
+
+  memory = try ancestor.memories.max_by(memory => likeness(memory.matter, matter))
+  Advice {
+    speaker: ancestor.number,
+    memory,
+    stance: if memory.went_well { :urges } else { :warns },
+  }
+}
+
+// The advice cites the ancestor's own life, nothing in that life was more like this matter, and it
+// urges what went well and warns against what went badly.
+spec fn is_true_to(ancestor: Life, matter: Matter, advice: Advice) -> Bool {
+  advice.speaker == ancestor.number
+    and ancestor.memories.has(advice.memory)
+    and (every other in ancestor.memories {
+      likeness(other.matter, matter) <= likeness(advice.memory.matter, matter)
+    })
+    and (advice.stance == :urges) == advice.memory.went_well
+}
+
+pub fn counsel(lineage: Lineage, matter: Matter) -> List<Advice> {
+  claim result.size <= 3
+  claim every advice in result { not lineage.has_forgotten(advice.speaker) }
+  claim every advice in result {
+    any ancestor in lineage.ancestors { is_true_to(ancestor, matter, advice) }
+  }
+
+  claim every ancestor in lineage.ancestors {
+    ancestor.memories.is_empty() or any advice in result { advice.speaker == ancestor.number }
+  }
+
+  lineage.ancestors.filter_map(ancestor => advise(ancestor, matter))
+}
+
+// The town respects a house that heeds its dead. This is the standing that a way wins or loses,
+// by whether more of them urge it or warn against it.
+pub fn custom(voices: [Advice], way: Way) -> Int {
+  urging = voices.count(advice => advice.memory.way == way and advice.stance == :urges)
+  warning = voices.count(advice => advice.memory.way == way and advice.stance == :warns)
+  (urging - warning).clamp(-1, 1)
+}
