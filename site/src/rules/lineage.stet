@@ -1,6 +1,7 @@
 // The one who is living, and the dead who are remembered by name. Nothing is kept of anyone else,
 // so there is nowhere that a forgotten ancestor's advice could come from.
 import json { Json }
+import unicode
 import ./matter { Matter }
 import ./story { Way }
 import ./times { Times }
@@ -38,6 +39,10 @@ pub fn Lineage.ancestor(self, number: Int) -> read Life? {
 
 pub fn Lineage.has_forgotten(self, number: Int) -> Bool {
   1 <= number < @living.number and not @ancestors.any(ancestor => ancestor.number == number)
+}
+
+pub fn Lineage.remembers_name(self, name: Str) -> Bool {
+  @ancestors.any(ancestor => unicode.name_key(ancestor.name) == unicode.name_key(name))
 }
 
 pub fn Lineage.rename(edit self, name: Str) {

@@ -1,0 +1,64 @@
+// All that's left to chance: which matter comes next, which tide turns, and what a child is called.
+import random { Rng }
+import ./estate { Bequest }
+import ./lineage { Life, Lineage }
+import ./matter { Matter }
+import ./story { Topic }
+import ./times { Tide, Times }
+
+const names: List<Text> = [
+  "Besh", "Kira", "Dunu", "Eshi", "Tamu", "Ilka", "Oren", "Nuala", "Sef", "Maru", "Yeva", "Hadi",
+  "Luma", "Teshe", "Orsa", "Pell", "Wenna", "Zuri", "Anik", "Ruhe", "Isko", "Temmi", "Shan", "Uda",
+]
+
+// Every life meets all three topics before it meets any of them again.
+pub fn next_matter(lineage: Lineage, bequests: [Bequest], edit rng: Rng) -> Matter {
+  living = lineage.living
+  if living.number == 1 and living.memories.is_empty() { return :first_wall }
+
+  topics = topics_due(living)
+  possible = Matter.all.filter(
+    matter => topics.has(matter.story.topic)
+      and not has_met(living, matter)
+      and not is_over(matter, bequests)
+  )
+  picked = rng.weighted(possible.map(matter => freshness(lineage, matter)))
+  possible[picked else panic("each topic has matters that leave nothing behind")]
+}
+
+fn topics_due(life: Life) -> List<Topic> {
+  unmet = Topic.all.filter(topic => life.memories.all(memory => memory.matter.story.topic != topic))
+  if unmet.is_empty() { Topic.all } else { unmet }
+}
+
+fn has_met(life: Life, matter: Matter) -> Bool {
+  life.memories.any(memory => memory.matter == matter)
+}
+
+// A matter that has led to a wall or an obligation is settled for good.
+fn is_over(matter: Matter, bequests: [Bequest]) -> Bool {
+  bequests.any(bequest => matter.legacies().has(bequest.legacy))
+}
+
+// History repeats itself now and then, but seldom three times running.
+fn freshness(lineage: Lineage, matter: Matter) -> F64 {
+  match lineage.ancestors.count(ancestor => has_met(ancestor, matter)) {
+    0 => 1.0
+    1 => 0.4
+    else => 0.02
+  }
+}
+
+// The second life has the founder's times, so that the first advice is worth trusting. After that
+// one tide turns with each life, though never the one that turned last.
+pub fn coming_times(lineage: Lineage, edit rng: Rng) -> Times {
+  now = lineage.living.times
+  parent = lineage.ancestors.last() else return now
+  steady = Tide.all.filter(tide => parent.times.sign(tide) == now.sign(tide))
+  now.turned(rng.choice(steady) else panic("only one tide turns at a time"))
+}
+
+pub fn heir_name(lineage: Lineage, edit rng: Rng) -> Text {
+  unused = names.filter(name => name != lineage.living.name and not lineage.remembers_name(name))
+  rng.choice(unused) else panic("there are more than four names")
+}
