@@ -9,6 +9,7 @@ pub type Kind = wall | obligation
 
 pub const wall_price = 2
 pub const oath_price = 3
+pub const hardship_cost = 2
 
 pub table Legacy | kind: Kind  | store: Store | title: Str {
   shared_wall    | :wall       | :standing    | "The wall shared with the Leopards"
@@ -44,27 +45,24 @@ pub fn Legacy.lasting_entry(self) -> Entry {
 pub data Bequest { key legacy: Legacy, maker: Int }
 pub Bequest is Json
 
-// What a generation uses up just by living, which is more when the times are against it.
-pub fn upkeep(times: Times) -> List<Entry> {
-  [
-    wear(:grain, "Mouths to feed", "Mouths to feed in dry years", times.is_dry),
-    wear(:kin, "Fevers and farewells", "Fevers, and no newcomers", times.has_empty_paths),
-    wear(:standing, "Old favors fade", "Old favors fade in a crowd", times.is_crowded),
-  ]
+// What hard times cost a generation, whatever it does.
+pub fn hardships(times: Times) -> List<Entry> {
+  var entries = List<Entry>()
+  if times.is_dry { entries.push(hardship("Thin harvests in dry years", :grain)) }
+  if times.has_empty_paths { entries.push(hardship("No newcomers on the paths", :kin)) }
+  if times.is_crowded {
+    entries.push(hardship("One house lost in a crowd", :standing))
+  }
+
+  entries
 }
 
-fn wear(store: Store, reason: Str, hard_reason: Str, is_hard: Bool) -> Entry {
-  if is_hard {
-    Entry { reason: hard_reason, store, amount: -2 }
-  } else {
-    Entry { reason, store, amount: -1 }
-  }
-}
+fn hardship(reason: Str, store: Store) -> Entry { Entry { reason, store, amount: -hardship_cost } }
 
 // Everything that falls due when a new life begins.
 pub fn dues(bequests: [Bequest], times: Times) -> List<Entry> {
-  claim result.size == 3 + bequests.size
-  claim every i in 0..bequests.size { result[3 + i] == bequests[i].legacy.lasting_entry() }
+  claim result.size >= bequests.size
+  claim every i in 0..bequests.size { result[i] == bequests[i].legacy.lasting_entry() }
 
-  upkeep(times) + bequests.map(bequest => bequest.legacy.lasting_entry())
+  bequests.map(bequest => bequest.legacy.lasting_entry()) + hardships(times)
 }

@@ -12,7 +12,7 @@ pub table Store | title: Str {
 }
 
 // The defaults are what the founder begins with.
-pub data Stores { grain: Level = 6, kin: Level = 6, standing: Level = 6 }
+pub data Stores { grain: Level = 6, kin: Level = 8, standing: Level = 6 }
 pub Stores is Json
 
 pub fn Stores.level(self, store: Store) -> Level {

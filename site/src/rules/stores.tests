@@ -2,7 +2,7 @@ fn entry(store: Store, amount: Int) -> Entry { Entry { reason: "", store, amount
 
 test "each entry goes to its own store" {
   account = reckon(Stores {}, [entry(:grain, 2), entry(:kin, -1), entry(:standing, 3)])
-  expect account.after == Stores { grain: 8, kin: 5, standing: 9 }
+  expect account.after == Stores { grain: 8, kin: 7, standing: 9 }
   expect account.shortfall == 0
 }
 
