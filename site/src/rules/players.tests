@@ -1,0 +1,58 @@
+// Ways of playing, for tests that need a game to have been played.
+import random { Rng }
+import ./counsel { custom }
+import ./matter { Matter }
+import ./saga { Move, Saga }
+import ./story { Way }
+
+// The seer knows what will go well, and the fool picks what won't. The thinker follows only advice
+// that still fits the times, and the pious one follows all of it.
+pub type Player = seer | thinker | pious | careless | fool
+
+pub fn Player.move(self, saga: Saga, edit rng: Rng) -> Move? {
+  match saga.stage {
+    :born(_) => :begin(saga.lineage.living.name)
+    :facing(matter) => :settle(@way(saga, matter, edit rng))
+    :settled(..) => :go_on
+    :dead(_) if saga.lineage.is_full() => :bury(saga.lineage.ancestors[rng.below(3)].number)
+    :dead(_) => :bury(none)
+    :departed | :died_out(_) => none
+  }
+}
+
+fn Player.way(self, saga: Saga, matter: Matter, edit rng: Rng) -> Way {
+  var ways: List<Way> = Way.all
+  rng.shuffle(edit ways)
+  best = ways.max_by(way => match self {
+    :seer => if matter.goes_well(way, saga.lineage.living.times) { 1 } else { 0 }
+    :fool => if matter.goes_well(way, saga.lineage.living.times) { 0 } else { 1 }
+    :thinker => reasoned(saga, way)
+    :pious => custom(saga.voices(), way)
+    :careless => 0
+  })
+
+  best else panic("there are three ways")
+}
+
+// Advice counts the other way round if what it depended on has changed.
+fn reasoned(saga: Saga, way: Way) -> Int {
+  saga.voices()
+    .filter(advice => advice.memory.way == way)
+    .sum(advice => if advice.memory.matter.goes_well(way, saga.lineage.living.times) {
+      1
+    } else {
+      -1
+    })
+}
+
+pub fn play_until(player: Player, seed: Int, is_done: fn(Saga) -> Bool) -> Saga {
+  var saga = Saga(), rng = random.new(seed)
+  while not is_done(saga) {
+    move = player.move(saga, edit rng) else break
+    expect saga.play(move, rng.below(1_000_000))
+  }
+
+  saga
+}
+
+pub fn play_out(player: Player, seed: Int) -> Saga { play_until(player, seed, _ => false) }

@@ -1,0 +1,179 @@
+// A whole game. `Saga.play` is the only way to change one, so its claims cover every history.
+import json { Json }
+import random { Rng }
+import unicode
+import ./chance
+import ./counsel { Advice, counsel, custom }
+import ./estate { Bequest, dues }
+import ./lineage { Lineage, Memory }
+import ./matter { Matter }
+import ./stores { Account, Entry, Stores, reckon }
+import ./story { Way }
+import ./times { Times }
+
+pub const lives = 8
+pub const matters_in_a_life = 4
+pub const longest_name = 12
+
+// What a matter wins when it goes well, and loses when it goes badly.
+pub const stakes = 2
+
+pub type Stage =
+  | born(dues: Account?)
+  | facing(Matter)
+  | settled(Memory, Account)
+  | dead(coming: Times)
+  | departed
+  | died_out(Account)
+
+pub type Move = begin(name: Text) | settle(Way) | go_on | bury(forgotten: Int?)
+
+// `heeded` counts the choices that the dead favored, and `misled` those of them that went badly.
+pub data Tally { settled: Int = 0, went_well: Int = 0, heeded: Int = 0, misled: Int = 0 }
+
+pub type Saga {
+  pub readonly lineage: Lineage,
+  pub readonly bequests: List<Bequest> = [],
+  pub readonly stores: Stores = Stores {},
+  pub readonly stage: Stage = :born(none),
+  pub readonly tally: Tally = Tally {},
+}
+  // Nobody dies without something to tell, so every ancestor has advice to give.
+  claim every ancestor in @lineage.ancestors { not ancestor.memories.is_empty() }
+  claim if @stage is :settled(..) | :dead(_) { not @lineage.living.memories.is_empty() }
+
+pub Saga is Json
+
+pub fn Saga.new() -> Saga { Saga { lineage: Lineage("Ama") } }
+
+// Returns false if the move can't be made now. `luck` seeds whatever is left to chance.
+pub fn Saga.play(edit self, move: Move, luck: Int) -> Bool {
+  spec before = old self
+  claim result or self == before
+
+  // A memory is only ever made by settling the matter at hand, and says truly how that went.
+  claim @lineage.living.memories == match (before.stage, move) {
+    (:facing(matter), :settle(way)) => before.lineage.living.memories
+      + [Memory { matter, way, went_well: matter.goes_well(way, before.lineage.living.times) }]
+    (:dead(_), :bury(_)) if result => []
+    else => before.lineage.living.memories
+  }
+
+  // An ancestor is a life just as it was played, and the life that has just ended becomes one.
+  claim every ancestor in @lineage.ancestors {
+    before.lineage.ancestors.has(ancestor) or ancestor == before.lineage.living
+  }
+
+  claim if result and move is :bury(_) { @lineage.ancestors.has(before.lineage.living) }
+
+  // Only the ancestor who is chosen is forgotten, and nobody who is forgotten comes back.
+  claim every number: Int {
+    @lineage.has_forgotten(number)
+      == (before.lineage.has_forgotten(number) or (result and move == :bury(number)))
+  }
+
+  // No wall falls and no obligation ends, and they all count when a new life begins.
+  claim @bequests.size >= before.bequests.size
+  claim every i in 0..before.bequests.size { @bequests[i] == before.bequests[i] }
+  claim if result and move is :bury(_) and @stage != :departed {
+    @stores == reckon(before.stores, dues(before.bequests, @lineage.living.times)).after
+  }
+
+  var rng = random.new(luck)
+  match (copy @stage, move) {
+    (:born(_), :begin(name)) if @name_fault(name) is none => @begin(name, edit rng)
+    (:facing(matter), :settle(way)) => @settle(matter, way)
+    (:settled(_, account), :go_on) => @stage = @stage_after(account, edit rng)
+    (:dead(coming), :bury(forgotten)) if @lineage.can_bury(forgotten) => {
+      @bury(forgotten, coming, edit rng)
+    }
+    else => return false
+  }
+
+  true
+}
+
+pub type NameFault = blank | too_long | taken
+
+pub fn Saga.name_fault(self, name: Str) -> NameFault? {
+  trimmed = unicode.trim(name)
+  if trimmed.is_empty() { return :blank }
+  if trimmed.char_count() > longest_name { return :too_long }
+  if @lineage.remembers_name(trimmed) { :taken } else { none }
+}
+
+// What the dead say about the matter that's being faced, or that has just been settled.
+pub fn Saga.voices(self) -> List<Advice> {
+  match @stage {
+    :facing(matter) => counsel(@lineage, matter)
+    :settled(memory, _) => counsel(@lineage, memory.matter)
+    else => []
+  }
+}
+
+fn Saga.begin(edit self, name: Str, edit rng: Rng) {
+  @lineage.rename(unicode.trim(name))
+  @stage = :facing(chance.next_matter(@lineage, @bequests, edit rng))
+}
+
+fn Saga.settle(edit self, matter: Matter, way: Way) {
+  memory = Memory { matter, way, went_well: matter.goes_well(way, @lineage.living.times) }
+  regard = custom(counsel(@lineage, matter), way)
+  account = reckon(@stores, consequences(memory, regard))
+  if matter.story.choice(way).leaves is some(legacy) {
+    @bequests.push(Bequest { legacy, maker: @lineage.living.number })
+  }
+
+  @tally.count(memory.went_well, regard > 0)
+  @lineage.record(memory)
+  @stores = account.after
+  @stage = :settled(memory, account)
+}
+
+fn consequences(memory: Memory, regard: Int) -> List<Entry> {
+  story = memory.matter.story
+  (reason, amount) = if memory.went_well {
+    ("It went well", stakes)
+  } else {
+    ("It went badly", -stakes)
+  }
+
+  var entries: List<Entry> = [Entry { reason, store: story.topic.stake, amount }]
+  if regard != 0 {
+    custom_reason = if regard > 0 { "You heeded the dead" } else { "You defied the dead" }
+    entries.push(Entry { reason: custom_reason, store: :standing, amount: regard })
+  }
+
+  if story.choice(memory.way).leaves is some(legacy) { entries.push(legacy.first_entry()) }
+  entries
+}
+
+fn Tally.count(edit self, went_well: Bool, was_heeded: Bool) {
+  @settled += 1
+  if went_well { @went_well += 1 }
+  if was_heeded { @heeded += 1 }
+  if was_heeded and not went_well { @misled += 1 }
+}
+
+fn Saga.stage_after(self, account: Account, edit rng: Rng) -> Stage {
+  if @stores.kin == 0 { return :died_out(account) }
+  if @lineage.living.memories.size < matters_in_a_life {
+    :facing(chance.next_matter(@lineage, @bequests, edit rng))
+  } else {
+    :dead(chance.coming_times(@lineage, edit rng))
+  }
+}
+
+fn Saga.bury(edit self, forgotten: Int?, coming: Times, edit rng: Rng) {
+  require @stage is :dead(_) and @lineage.can_bury(forgotten)
+
+  @lineage.bury(forgotten, chance.heir_name(@lineage, edit rng), coming)
+  if @lineage.living.number > lives {
+    @stage = :departed
+    return
+  }
+
+  account = reckon(@stores, dues(@bequests, coming))
+  @stores = account.after
+  @stage = if @stores.kin == 0 { :died_out(account) } else { :born(account) }
+}

@@ -1,0 +1,74 @@
+import json
+import ./players { Player, play_out, play_until }
+
+fn at_first_wall() -> Saga {
+  var saga = Saga()
+  expect saga.play(:begin("Ama"), 0)
+  saga
+}
+
+fn at_death_of(life: Int, seed: Int) -> Saga {
+  play_until(:seer, seed, saga => saga.stage is :dead(_) and saga.lineage.living.number == life)
+}
+
+test "a wall that goes well wins standing and costs grain" {
+  var saga = at_first_wall()
+  expect saga.play(:settle(:closed), 0)
+  expect saga.stores == Stores { grain: 4, kin: 8, standing: 8 }
+  expect saga.bequests == [Bequest { legacy: :own_wall, maker: 1 }]
+}
+
+test "a matter can't be settled twice" {
+  var saga = at_first_wall()
+  expect saga.play(:settle(:open), 0)
+  expect not saga.play(:settle(:closed), 0)
+  expect saga.stores == Stores { grain: 4, kin: 8, standing: 4 }
+}
+
+test "a name can't be blank, long, or that of someone under the floor" {
+  var saga = at_death_of(1, 0)
+  expect saga.play(:bury(none), 0)
+  expect saga.name_fault(" ") == :blank
+  expect saga.name_fault("Thirteen long") == :too_long
+  expect saga.name_fault(" AMA ") == :taken
+  expect not saga.play(:begin("Ama"), 0)
+  expect saga.play(:begin(" Çatal Çiçeği "), 0)
+  expect saga.lineage.living.name == "Çatal Çiçeği"
+}
+
+test "the founder's wall stands after the founder is forgotten" (seed: u16) {
+  var saga = at_death_of(4, seed)
+  bequests = saga.bequests
+  expect not saga.play(:bury(none), 0)
+  expect saga.play(:bury(1), 0) and saga.play(:begin("Heir"), 0)
+  expect saga.voices().map(advice => advice.speaker) == [2, 3, 4]
+  expect saga.bequests == bequests and bequests[0].maker == 1
+}
+
+test "a house that lasts has eight lives of four matters, and builds nothing twice" (seed: u16) {
+  saga = play_out(:seer, seed)
+  expect saga.stage == :departed
+  expect saga.tally.settled == 32 and saga.tally.went_well == 32 and saga.tally.misled == 0
+  expect Set.of(saga.bequests.map(bequest => bequest.legacy)).size == saga.bequests.size
+}
+
+test "a game ends early only when no kin are left" (player: Player, seed: u16) {
+  saga = play_out(player, seed)
+  expect (saga.stage is :died_out(_)) == (saga.stores.kin == 0)
+}
+
+test "a game reads back from its saved text" (player: Player, seed: u16, matters: u8) {
+  saga = play_until(player, seed, it => it.tally.settled == matters % 33)
+  expect json.try_decode<Saga>(json.encode(saga)) == saga
+}
+
+fn survivors_in_100(player: Player) -> Int {
+  List.filled_by(100, seed => play_out(player, seed)).count(saga => saga.stage == :departed)
+}
+
+test "weighing advice against the times does far better than obeying it" {
+  expect survivors_in_100(:seer) == 100
+  expect survivors_in_100(:thinker) >= 70
+  expect 10 <= survivors_in_100(:pious) <= 45
+  expect survivors_in_100(:fool) == 0
+}
