@@ -11,6 +11,13 @@ pub const most_remembered = 3
 pub data Memory { key matter: Matter, way: Way, went_well: Bool }
 pub Memory is Json
 
+// The memory in the words of the one who lived it.
+pub fn Memory.telling(self) -> Text {
+  choice = @matter.story.choice(@way)
+  outcome = if @went_well { choice.well } else { choice.badly }
+  "When {@matter.story.recalled}, I {choice.deed}. {outcome}"
+}
+
 // Lives are numbered from 1, in the order in which they're played.
 pub data Life { key number: Int, name: Text, times: Times, memories: List<Memory> = [] }
 pub Life is Json
@@ -39,6 +46,10 @@ pub fn Lineage.ancestor(self, number: Int) -> read Life? {
 
 pub fn Lineage.has_forgotten(self, number: Int) -> Bool {
   1 <= number < @living.number and not @ancestors.any(ancestor => ancestor.number == number)
+}
+
+pub fn Lineage.forgotten(self) -> List<Int> {
+  List.filled_by(@living.number, number => number).filter(number => @has_forgotten(number))
 }
 
 pub fn Lineage.remembers_name(self, name: Str) -> Bool {

@@ -23,7 +23,7 @@ test "a fourth burial takes the place of the one who is chosen" {
   expect names(lineage) == ["Ama", "Besh", "Cora"]
   lineage.bury(2, "Eshi", Times {})
   expect names(lineage) == ["Ama", "Cora", "Dunu"]
-  expect [0, 1, 2, 3, 4, 5, 6].filter(number => lineage.has_forgotten(number)) == [2]
+  expect lineage.forgotten() == [2]
 }
 
 test "a fourth burial needs someone to be forgotten, and it can't be the one who just died" {

@@ -1,0 +1,74 @@
+// The start of a life: what it inherits, and what it will be called.
+import ../game
+import ../rules/saga { NameFault, lives, longest_name }
+import ../rules/stores { Account }
+import ./parts { Entries, ordinal }
+
+pub view Birth(dues: Account?) {
+  <section class="telling">
+    if dues is some(account) { <Inheritance account={account}/> } else { <Founding/> }
+  </section>
+  <NameForm key={game.living.number}/>
+}
+
+view Founding() {
+  <p class="kicker">"Nine thousand years ago"</p>
+  <h2 id="telling" tabindex="-1">"A town with no streets"</h2>
+  <p>
+    "In Reedmound the houses stand wall to wall. People walk on the roofs, come in by ladder, and "
+    "bury their dead beneath the floor, where they can still be heard."
+  </p>
+  <p>
+    "You will lead one house for {lives} short lives. Each life that you finish becomes an ancestor, "
+    "and advises the next from what happened to them. "
+    <em>"The times will change. Their advice will not."</em>
+  </p>
+}
+
+view Inheritance(account: Account) {
+  <p class="kicker">"The {ordinal(game.living.number)} life of {lives}"</p>
+  <h2 id="telling" tabindex="-1">
+    if game.current.lineage.forgotten().is_empty() {
+      "A child takes the ladder"
+    } else {
+      "A new house on the old walls"
+    }
+  </h2>
+  <p>"The household is yours now, and so is all that the dead have built and promised."</p>
+  <Entries account={account}/>
+}
+
+fn explain(fault: NameFault) -> Text {
+  match fault {
+    :blank => "You'll need a name to be remembered by."
+    :too_long => "Nobody can remember more than {longest_name} letters."
+    :taken => "Someone under the floor still answers to that."
+  }
+}
+
+view NameForm() {
+  var name = game.living.name
+  live fault = game.current.name_fault(@name)
+
+  <form class="actions naming" on.submit={game.play(:begin(@name))}>
+    <label>
+      "Your name"
+      <input
+        value={edit @name}
+        autocomplete="off"
+        aria-invalid={@fault is not none}
+        aria-describedby="name-fault"
+      />
+    </label>
+    <button
+      class="primary"
+      disabled={@fault is not none}
+      on.click={if event.click_count > 1 { event.prevent_default() }}
+    >
+      "Climb down the ladder"
+    </button>
+    <p id="name-fault" role="status">
+      if @fault is some(fault) { {explain(fault)} }
+    </p>
+  </form>
+}

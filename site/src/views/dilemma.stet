@@ -1,0 +1,95 @@
+// A matter as it's put to the player, and then as it turned out.
+import icons { Icon }
+import ../game
+import ../rules/counsel { Stance, custom }
+import ../rules/estate { Legacy }
+import ../rules/lineage { Memory }
+import ../rules/matter { Matter }
+import ../rules/saga { matters_in_a_life, stakes }
+import ../rules/stores { Account }
+import ../rules/story { Way }
+import ./parts { Amount, Entries, MoveButton, way_icon }
+
+// How old someone is at each of the matters of their life.
+const ages = [16, 23, 31, 42]
+claim ages.size == matters_in_a_life
+
+pub view Dilemma(matter: Matter) {
+  story = matter.story
+
+  <section class="telling">
+    <p class="kicker">
+      "{game.living.name}, aged {ages[game.living.memories.size]} · {story.topic.title} · "
+      "{stakes} {story.topic.stake.name} at stake"
+    </p>
+    <h2 id="telling" tabindex="-1">{story.title}</h2>
+    <p>{story.scene}</p>
+  </section>
+  <div class="actions choices">
+    for way in Way.all { <ChoiceButton matter={matter} way={way}/> }
+  </div>
+}
+
+view ChoiceButton(matter: Matter, way: Way) {
+  live voices = game.current.voices()
+  live regard = custom(@voices, way)
+
+  choice = matter.story.choice(way)
+
+  <MoveButton move={:settle(way)} class="plain choice way-{way.name}">
+    <span class="hand"><Icon name={way_icon(way)}/>{way.title}</span>
+    <span class="label">{choice.label}</span>
+    <span class="notes">
+      for advice in @voices if advice.memory.way == way {
+        <Whisper speaker={advice.speaker} stance={advice.stance}/>
+      }
+      if @regard != 0 { <Amount store={:standing} amount={@regard}/> }
+      if choice.leaves is some(legacy) { <Terms legacy={legacy}/> }
+    </span>
+  </MoveButton>
+}
+
+view Whisper(speaker: Int, stance: Stance) {
+  ancestor = game.current.lineage.ancestor(speaker) else return
+
+  <span class="whisper life-{speaker} {stance.name}">"{ancestor.name} {stance.name}"</span>
+}
+
+view Terms(legacy: Legacy) {
+  (now, later) = (legacy.first_entry(), legacy.lasting_entry())
+
+  <span class="terms">
+    if legacy.kind == :wall { "A wall: " } else { "An oath: " }
+    <Amount store={now.store} amount={now.amount}/>
+    " now, "
+    <Amount store={later.store} amount={later.amount}/>
+    " each later life"
+  </span>
+}
+
+pub view Outcome(memory: Memory, account: Account) {
+  story = memory.matter.story
+  choice = story.choice(memory.way)
+
+  <section class="telling">
+    <p class="kicker">
+      "{game.living.name}, aged {ages[game.living.memories.size - 1]} · {story.title}"
+    </p>
+    <h2 id="telling" tabindex="-1" class={if memory.went_well { "well" } else { "badly" }}>
+      if memory.went_well { "It went well" } else { "It went badly" }
+    </h2>
+    <blockquote>"“{memory.telling()}”"</blockquote>
+    <p class="why">
+      "That's how you will always tell it. What you won't think to mention is that "
+      <strong>{game.living.times.sign(choice.needs.tide).reason}</strong>
+      "."
+    </p>
+    <Entries account={account}/>
+    if choice.leaves is some(legacy) {
+      <p class="left-behind">"This will outlast you: "<strong>{legacy.title}</strong>"."</p>
+    }
+  </section>
+  <div class="actions">
+    <MoveButton move={:go_on} class="primary">"Let the years pass"</MoveButton>
+  </div>
+}

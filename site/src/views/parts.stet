@@ -1,0 +1,79 @@
+// Small pieces that several parts of the page share.
+import icons { Drawing, Icon }
+import ../game
+import ../rules/saga { Move }
+import ../rules/stores { Account, Store }
+import ../rules/story { Way }
+import ../rules/times { Sign, Tide, Times }
+
+pub table store_icon(store: Store) -> Drawing {
+  :grain    => icons.wheat
+  :kin      => icons.users
+  :standing => icons.flame
+}
+
+pub table way_icon(way: Way) -> Drawing {
+  :open   => icons.hand
+  :closed => icons.hand_fist
+  :joined => icons.handshake
+}
+
+table sign_icon(sign: Sign) -> Drawing {
+  :wet     => icons.cloud_rain
+  :dry     => icons.sun
+  :roomy   => icons.trees
+  :crowded => icons.boxes
+  :busy    => icons.footprints
+  :empty   => icons.wind
+}
+
+pub table ordinal(number: Int) -> Str {
+  1    => "first"
+  2    => "second"
+  3    => "third"
+  4    => "fourth"
+  5    => "fifth"
+  6    => "sixth"
+  7    => "seventh"
+  8    => "eighth"
+  else => "next"
+}
+
+pub fn signed(amount: Int) -> Text {
+  if amount < 0 { "−{-amount}" } else { "+{amount}" }
+}
+
+// Each move puts new buttons under the pointer, so the second half of a double click is ignored.
+pub view MoveButton(move: Move, children: view(), ...button) {
+  <button type="button" on.click={if event.click_count < 2 { game.play(move) }} ...>
+    children()
+  </button>
+}
+
+pub view Amount(store: Store, amount: Int) {
+  <span class="amount" class.loss={amount < 0}>"{signed(amount)} {store.name}"</span>
+}
+
+pub view Entries(account: Account) {
+  <ul class="entries">
+    for i, entry in account.entries key i {
+      <li><span>"{entry.reason} "</span><Amount store={entry.store} amount={entry.amount}/></li>
+    }
+    if account.shortfall > 0 {
+      <li>
+        <span>"The house couldn't pay, so people left "</span>
+        <Amount store={:kin} amount={-account.shortfall}/>
+      </li>
+    }
+  </ul>
+}
+
+// The signs of some times. Those that differ from `beside` are marked.
+pub view Signs(times: Times, beside: Times, ...ul) {
+  <ul class="signs" ...>
+    for tide in Tide.all {
+      sign = times.sign(tide)
+      <li class.changed={not beside.has(sign)}><Icon name={sign_icon(sign)}/>{sign.title}</li>
+    }
+  </ul>
+}
