@@ -1,4 +1,6 @@
+import widgets/dialog
 import ./views/bar { Bar }
+import ./views/floor { Floor }
 import ./views/tablet { Tablet }
 
 view Page() {
@@ -6,6 +8,8 @@ view Page() {
     <Bar/>
     <main class="mound">
       <Tablet/>
+      <Floor/>
     </main>
+    <dialog.ConfirmDialog/>
   </div>
 }

@@ -26,6 +26,8 @@ pub type Stage =
   | departed
   | died_out(Account)
 
+pub Stage is Json
+
 pub type Move = begin(name: Text) | settle(Way) | go_on | bury(forgotten: Int?)
 
 // `heeded` counts the choices that the dead favored, and `misled` those of them that went badly.

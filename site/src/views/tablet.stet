@@ -2,6 +2,7 @@
 import ../game
 import ./birth { Birth }
 import ./dilemma { Dilemma, Outcome }
+import ./funeral { Funeral }
 
 pub view Tablet() {
   <div class="tablet">
@@ -9,7 +10,8 @@ pub view Tablet() {
       :born(dues) => <Birth dues={dues}/>
       :facing(matter) => <Dilemma matter={matter}/>
       :settled(memory, account) => <Outcome memory={memory} account={account}/>
-      :dead(_) | :departed | :died_out(_) => <h2>"{game.living.name} has died"</h2>
+      :dead(coming) => <Funeral coming={coming}/>
+      :departed | :died_out(_) => <h2>"{game.living.name} has died"</h2>
     }
   </div>
 }

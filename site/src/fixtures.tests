@@ -1,0 +1,65 @@
+// A game that is written out by hand, so that what the page should show can be worked out by hand.
+import json
+import test_tabs { BrowserTab, open_tab }
+import ./rules/estate { Bequest }
+import ./rules/lineage { Life, Memory }
+import ./rules/matter { Matter }
+import ./rules/saga { Saga, Stage }
+import ./rules/stores { Stores }
+import ./rules/story { Way }
+import ./rules/times { Times }
+
+fn lived(number: Int, name: Str, times: Times, choices: [(Matter, Way)]) -> Life {
+  memories =
+    choices.map(((matter, way)) => Memory { matter, way, went_well: matter.goes_well(way, times) })
+  Life { number, name, times, memories }
+}
+
+pub const dry = Times { is_dry: true }
+pub const dry_and_crowded = Times { is_dry: true, is_crowded: true }
+pub const hardest = Times { is_dry: true, is_crowded: true, has_empty_paths: true }
+
+fn ancestors() -> List<Life> {
+  [
+    lived(1, "Ama", Times {}, [
+      (:first_wall, :joined), (:empty_basket, :open), (:shell_trader, :closed), (:low_field, :open),
+    ]),
+    lived(2, "Besh", Times {}, [
+      (:night_thief, :closed), (:two_suitors, :open), (:roof_path, :closed), (:newcomers, :open),
+    ]),
+    lived(3, "Kira", dry, [
+      (:black_glass, :open), (:foundlings, :open), (:hole_in_the_wall, :closed), (:smoke, :closed),
+    ]),
+  ]
+}
+
+// Dunu is the fourth life, and the floor is full. Ama left an obligation, and Besh a wall.
+pub fn open_as_dunu(stage: Stage, stores: Stores = Stores {}) -> BrowserTab {
+  choices: List<(Matter, Way)> = [
+    (:painter, :joined), (:hungry_herders, :closed), (:runaway_bride, :open), (:low_field, :joined),
+  ]
+  living = lived(4, "Dunu", dry_and_crowded, choices[..if stage is :dead(_) { 4 } else { 1 }])
+  bequests: List<Bequest> = [
+    Bequest { legacy: :brick_debt, maker: 1 },
+    Bequest { legacy: :drying_wall, maker: 2 },
+  ]
+  open_saved(
+    json.fill(
+      `{"lineage": {"living": ?, "ancestors": ?}, "bequests": ?, "stores": ?, "stage": ?}`,
+      living,
+      ancestors(),
+      bequests,
+      stores,
+      stage,
+    )
+  )
+}
+
+pub fn open_game(saga: Saga) -> BrowserTab { open_saved(json.encode(saga)) }
+
+pub fn open_saved(text: Str) -> BrowserTab {
+  tab = open_tab("/")
+  tab.store(:local, "saga", text)
+  tab.reload()
+  tab
+}

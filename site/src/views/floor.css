@@ -1,0 +1,70 @@
+.floor {
+  grid-area: 2 / 1 / auto / -1;
+  z-index: 0;
+  display: grid;
+  grid-template-columns: repeat(3, minmax(0, 1fr));
+  gap: 1rem;
+  min-height: 16.5rem;
+  padding: 1.1rem var(--edge) 1.4rem;
+  border-top: 6px solid #e9d8b4;
+  background: linear-gradient(#57382a, #3c261c 3rem, var(--earth));
+  color: var(--bone);
+  --gain: #b4dc98;
+  --loss: #ffa48c;
+}
+
+.grave {
+  position: relative;
+  display: flex;
+  flex-direction: column;
+  gap: 0.45rem;
+  padding: 0.7rem 0.9rem;
+  border: 1px solid color-mix(in srgb, var(--pigment) 35%, transparent);
+  border-radius: 14px 14px 34px 34px;
+  background: #1d120dcc;
+  transition: box-shadow 0.8s;
+  animation: lower 0.9s ease-out;
+}
+.grave > * { margin: 0; }
+.grave.speaking { box-shadow: 0 -4px 30px -8px var(--pigment); }
+
+header { display: grid; grid-template-columns: 3.9rem 1fr; align-items: center; gap: 0.25rem 0.6rem; }
+header > :global(.signs) { grid-column: 1 / -1; color: var(--faded-bone); }
+.pit { fill: color-mix(in srgb, var(--pigment) 24%, #1d120d); }
+h3 { margin: 0; color: var(--pigment); font-size: 1.35rem; overflow-wrap: anywhere; }
+h3 small { color: var(--faded-bone); font-size: 0.9rem; font-style: italic; font-weight: 400; }
+
+blockquote {
+  padding: 0;
+  border: 0;
+  color: inherit;
+  font-size: 0.98rem;
+  font-style: italic;
+  line-height: 1.3;
+}
+
+.verdict { display: flex; align-items: center; gap: 0.4rem; margin-top: auto; color: var(--pigment); font-weight: 700; }
+.aside { padding-bottom: 0.2rem; color: var(--faded-bone); font: 0.74rem/1.2 var(--font-small); }
+
+.forget { margin: auto 0.6rem 0.2rem; border: 1px solid var(--pigment); background: none; color: var(--pigment); }
+.forget:hover { background: var(--pigment); color: var(--earth); }
+
+.vacant {
+  display: grid;
+  place-items: center;
+  margin: 0;
+  padding: 1rem 2.5rem;
+  border: 1px dashed #c3aa8b55;
+  border-radius: 14px 14px 34px 34px;
+  color: var(--faded-bone);
+  font-style: italic;
+  text-align: center;
+}
+
+@keyframes lower { from { opacity: 0; translate: 0 -2rem; } }
+
+@media (max-width: 900px) {
+  .floor { order: 1; grid-template-columns: minmax(0, 1fr); gap: 0.6rem; min-height: 0; }
+  .vacant { padding: 0.5rem 1rem; }
+  .vacant:not(:first-child) { display: none; }
+}

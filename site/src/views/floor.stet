@@ -1,0 +1,108 @@
+// The three places under the floor, and what is said from them.
+import icons { Icon }
+import widgets/dialog
+import ../game
+import ../pictures/bones { Bones }
+import ../rules/counsel { Advice, Echo }
+import ../rules/lineage { Life, most_remembered }
+import ../rules/matter { Matter }
+import ./lessons { Lessons }
+import ./parts { Signs, ordinal, way_icon }
+
+pub view Floor() {
+  ancestors = game.current.lineage.ancestors
+
+  <section class="floor" aria-label="Under the floor">
+    for ancestor in ancestors { <Grave ancestor={ancestor}/> }
+    for place in ancestors.size..most_remembered { <EmptyPlace is_first={place == 0}/> }
+  </section>
+}
+
+view EmptyPlace(is_first: Bool) {
+  <p class="vacant">
+    if is_first { "Nobody lies here yet. The first life gets no advice." } else { "An empty place" }
+  </p>
+}
+
+view Grave(ancestor: Life) {
+  live advice = game.current.voices().first_where(advice => advice.speaker == ancestor.number)
+
+  // At a death, what matters is how an ancestor's times compare with the next life's.
+  live times = if game.current.stage is :dead(coming) { coming } else { game.living.times }
+
+  <article class="grave life-{ancestor.number}" class.speaking={game.current.stage is :facing(_)}>
+    <header>
+      <svg viewBox="0 0 120 80" aria-hidden="true">
+        <ellipse class="pit" cx="60" cy="41" rx="57" ry="36"/>
+        <Bones has_beads={true}/>
+      </svg>
+      <h3>{ancestor.name}" "<small>"the {ordinal(ancestor.number)} life"</small></h3>
+      <Signs times={ancestor.times} beside={@times} aria-label="The times of {ancestor.name}"/>
+    </header>
+    if @advice is some(advice) { <Voice advice={advice}/> } else { <Lessons life={ancestor}/> }
+    if game.current.stage is :dead(_) and game.current.lineage.is_full() {
+      <button type="button" class="forget" on.click={await ask_to_forget(ancestor)}>
+        "Forget {ancestor.name}"
+      </button>
+    }
+  </article>
+}
+
+fn ask_to_forget(ancestor: Life) {
+  number = ancestor.number
+  shown = copy game.current
+  is_sure = await dialog.confirm(
+    "Forget {ancestor.name}?",
+    detail: "The name and the advice will be gone for good. Any walls and obligations will remain.",
+    accept: "Let the name go",
+    decline: "Not yet",
+    is_destructive: true,
+  )
+
+  // Another tab may have played on while the question was open.
+  if is_sure and game.current == shown { game.play(:bury(number)) }
+}
+
+view Voice(advice: Advice) {
+  way = advice.memory.way
+
+  <blockquote key={game.living.memories.size}>"“{advice.memory.telling()}”"</blockquote>
+  <p class="verdict {advice.stance.name}">
+    <Icon name={way_icon(way)}/>
+    match advice.stance {
+      :urges => "So {way.advice}."
+      :warns => "So do not {way.advice}."
+    }
+  </p>
+  <p class="aside">
+    match game.current.stage {
+      :facing(matter) => "{resemblance(advice.memory.matter, matter)}"
+      :settled(memory, _) => "{hindsight(advice, memory.matter)}"
+      else => {}
+    }
+  </p>
+}
+
+fn resemblance(recalled: Matter, matter: Matter) -> Text {
+  if recalled == matter { return "The very same thing happened then." }
+
+  story = matter.story
+  shared = Echo.all
+    .filter(echo => echo.is_between(recalled, matter))
+    .filter_map(echo => match echo {
+      :topic => some(story.topic.title)
+      :party => some(story.party.title)
+      :trouble => some(story.trouble.title)
+      :very_same => none
+    })
+
+  "What it has in common: {shared.join(" · ")}"
+}
+
+fn hindsight(advice: Advice, matter: Matter) -> Str {
+  if matter.goes_well(advice.memory.way, game.living.times) == (advice.stance == :urges) {
+    "This time, that was good advice."
+  } else {
+    "This time, that was bad advice."
+  }
+}

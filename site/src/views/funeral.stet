@@ -1,0 +1,37 @@
+// The end of a life.
+import ../game
+import ../rules/saga { lives }
+import ../rules/times { Times }
+import ./lessons { Lessons }
+import ./parts { MoveButton, Signs }
+
+pub view Funeral(coming: Times) {
+  life = game.living
+
+  <section class="telling">
+    <p class="kicker">"The end of a short life"</p>
+    <h2 id="telling" tabindex="-1">"{life.name} has died"</h2>
+    <p>"This is all that {life.name} will ever know, and all that {life.name} will ever advise."</p>
+    <Lessons life={life}/>
+    if life.number < lives {
+      <p class="kicker">"The times to come"</p>
+      <Signs times={coming} beside={life.times} aria-label="The times to come"/>
+    }
+    if game.current.lineage.is_full() {
+      <p class="summons">
+        if life.number < lives {
+          "The floor is full, so the house must be pulled down and rebuilt on its old walls. "
+        } else {
+          "The town is moving across the river, and the house must be rebuilt there. "
+        }
+        "Only three names can go into the new one, and {life.name} will be one of them. "
+        <strong>"Choose below whom to forget."</strong>
+      </p>
+    }
+  </section>
+  if not game.current.lineage.is_full() {
+    <div class="actions">
+      <MoveButton move={:bury(none)} class="primary">"Bury {life.name} under the floor"</MoveButton>
+    </div>
+  }
+}

@@ -1,0 +1,22 @@
+.lessons { margin: 0; padding: 0; list-style: none; font-size: 0.9rem; line-height: 1.3; }
+
+li {
+  display: flex;
+  justify-content: space-between;
+  align-items: center;
+  gap: 0.6rem;
+  margin: 0;
+  padding: 0.18rem 0;
+  border-top: 1px solid color-mix(in srgb, currentColor 15%, transparent);
+}
+
+b {
+  display: flex;
+  align-items: center;
+  gap: 0.3rem;
+  color: var(--gain);
+  font: 600 0.72rem/1.4 var(--font-small);
+  white-space: nowrap;
+}
+
+.warning-of b { color: var(--loss); }
