@@ -1,0 +1,32 @@
+// The picture of the town, with the times written in its sky.
+import ../game
+import ../pictures/land { Land }
+import ../pictures/people { Visitor }
+import ../rules/saga { lives }
+import ./parts { Signs }
+
+pub view Scene() {
+  times = game.living.times
+  stage = game.current.stage
+
+  <div
+    class="scene"
+    class.dry={times.is_dry}
+    class.night={stage is :dead(_) | :departed | :died_out(_)}
+  >
+    <svg viewBox="0 0 700 480" role="img" aria-label="The house, cut open, between its neighbors">
+      <g class="outdoors"><Land times={times}/></g>
+      if stage is :facing(matter) { <Visitor party={matter.story.party}/> }
+    </svg>
+    if stage is not :departed | :died_out(_) {
+      <div class="almanac">
+        <p class="kicker">"Life {game.living.number} of {lives}"</p>
+        <Signs
+          times={times}
+          beside={game.current.lineage.ancestors.last()?.times else times}
+          aria-label="The present times"
+        />
+      </div>
+    }
+  </div>
+}
