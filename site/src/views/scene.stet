@@ -1,5 +1,6 @@
 // The picture of the town, with the times written in its sky.
 import ../game
+import ../pictures/house { House }
 import ../pictures/land { Land }
 import ../pictures/people { Visitor }
 import ../rules/saga { lives }
@@ -16,6 +17,9 @@ pub view Scene() {
   >
     <svg viewBox="0 0 700 480" role="img" aria-label="The house, cut open, between its neighbors">
       <g class="outdoors"><Land times={times}/></g>
+
+      // The key changes at each rebuilding, so that the new house is seen to rise.
+      <House saga={game.current} key={game.current.lineage.forgotten().size}/>
       if stage is :facing(matter) { <Visitor party={matter.story.party}/> }
     </svg>
     if stage is not :departed | :died_out(_) {

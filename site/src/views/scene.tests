@@ -1,5 +1,6 @@
 import test_tabs { css, open_tab }
-import ../fixtures { open_as_dunu }
+import ../fixtures { hardest, open_as_dunu }
+import ../rules/stores { Stores }
 
 with test_tabs
 
@@ -16,4 +17,18 @@ test "the picture follows the times, and marks what has just changed" {
   expect tab.texts(css(".almanac .changed")) == ["Crowded town"]
   expect tab.count(css(".sun, .crowd")) == 2 and tab.count(css(".cloud")) == 0
   expect tab.count(css(".visitor.leopards")) == 1
+}
+
+test "the house has a jar for each grain, a person for each kin and a hand for each standing" {
+  tab = open_as_dunu(:facing(:empty_basket), stores: Stores { grain: 3, kin: 12, standing: 7 })
+  expect [".jar", ".relative", ".handprint"].map(part => tab.count(css(part))) == [3, 12, 7]
+}
+
+test "a wall and a cord stay in the picture when their makers are forgotten" {
+  name = each("Ama", "Besh")
+  tab = open_as_dunu(:dead(hardest))
+  tab.click("Forget {name}")
+  tab.click("Let the name go")
+  expect tab.count(css(".cord")) == 1 and tab.count(css(".cord.life-1")) == 1
+  expect tab.count(css(".wall")) == 1 and tab.count(css(".wall.life-2 .sheaves")) == 1
 }
