@@ -25,7 +25,7 @@
   scroll-padding-top: 8rem;
 }
 
-body { background: var(--earth); }
+html, body { background: var(--earth); }
 
 /* Each life has a pigment, which it wears while it lives and speaks in afterward. */
 .life-1 { --pigment: #f0b344; }

@@ -6,7 +6,7 @@
   display: flex;
   flex-direction: column;
   gap: 0.8rem;
-  margin: 0.8rem 0 1.2rem;
+  margin: 0.8rem 0 1.2rem 0.8rem;
   padding: 1.2rem 1.4rem;
   border-radius: 14px 18px 12px 16px;
   background: var(--plaster);
@@ -38,6 +38,7 @@
 .actions .primary { min-height: 2.6rem; font-size: 1.05rem; }
 
 .naming { grid-template-columns: minmax(0, 1fr) auto; align-items: end; }
+.naming button { align-self: end; }
 .naming input { height: 2.6rem; font-size: 1.1rem; }
 .naming p { grid-column: 1 / -1; margin: 0; color: var(--loss); font-size: 0.9rem; }
 

@@ -80,9 +80,9 @@ pub view Outcome(memory: Memory, account: Account) {
     </h2>
     <blockquote>"“{memory.telling()}”"</blockquote>
     <p class="why">
-      "That's how you will always tell it. What you won't think to mention is that "
+      "That's because "
       <strong>{game.living.times.sign(choice.needs.tide).reason}</strong>
-      "."
+      ". You will tell it just the same when the times have changed."
     </p>
     <Entries account={account}/>
     if choice.leaves is some(legacy) {

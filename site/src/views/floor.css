@@ -30,6 +30,7 @@
 
 header { display: grid; grid-template-columns: 3.9rem 1fr; align-items: center; gap: 0.25rem 0.6rem; }
 header > :global(.signs) { grid-column: 1 / -1; color: var(--faded-bone); }
+header > :global(.signs li.changed) { background: none; color: #ffd98a; text-decoration: line-through 1px; font-weight: 400; }
 .pit { fill: color-mix(in srgb, var(--pigment) 24%, #1d120d); }
 h3 { margin: 0; color: var(--pigment); font-size: 1.35rem; overflow-wrap: anywhere; }
 h3 small { color: var(--faded-bone); font-size: 0.9rem; font-style: italic; font-weight: 400; }
@@ -51,7 +52,9 @@ blockquote {
 
 .vacant {
   display: grid;
-  place-items: center;
+  place-content: center;
+  justify-items: center;
+  gap: 0.4rem;
   margin: 0;
   padding: 1rem 2.5rem;
   border: 1px dashed #c3aa8b55;
@@ -61,10 +64,12 @@ blockquote {
   text-align: center;
 }
 
+.vacant svg { width: 8rem; opacity: 0.16; }
+
 @keyframes lower { from { opacity: 0; translate: 0 -2rem; } }
 
 @media (max-width: 900px) {
   .floor { order: 1; grid-template-columns: minmax(0, 1fr); gap: 0.6rem; min-height: 0; }
   .vacant { padding: 0.5rem 1rem; }
-  .vacant:not(:first-child) { display: none; }
+  .vacant svg, .vacant:not(:first-child) { display: none; }
 }

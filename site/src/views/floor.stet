@@ -14,13 +14,18 @@ pub view Floor() {
 
   <section class="floor" aria-label="Under the floor">
     for ancestor in ancestors { <Grave ancestor={ancestor}/> }
-    for place in ancestors.size..most_remembered { <EmptyPlace is_first={place == 0}/> }
+    for place in ancestors.size..most_remembered { <EmptyPlace place={place}/> }
   </section>
 }
 
-view EmptyPlace(is_first: Bool) {
+view EmptyPlace(place: Int) {
   <p class="vacant">
-    if is_first { "Nobody lies here yet. The first life gets no advice." } else { "An empty place" }
+    <svg viewBox="0 0 120 80" aria-hidden="true"><Bones has_beads={false}/></svg>
+    match place {
+      0 => "The founder will lie here. Until then, there is nobody to ask."
+      1 => "A place for the second life, who may disagree with the first."
+      else => "The last place. After this one, someone must be forgotten."
+    }
   </p>
 }
 

@@ -11,7 +11,7 @@ pub view Funeral(coming: Times) {
   <section class="telling">
     <p class="kicker">"The end of a short life"</p>
     <h2 id="telling" tabindex="-1">"{life.name} has died"</h2>
-    <p>"This is all that {life.name} will ever know, and all that {life.name} will ever advise."</p>
+    <p>"All of {life.name}'s advice will come from these four things."</p>
     <Lessons life={life}/>
     if life.number < lives {
       <p class="kicker">"The times to come"</p>

@@ -10,10 +10,9 @@ li {
   border-top: 1px solid color-mix(in srgb, currentColor 15%, transparent);
 }
 
+span { display: flex; align-items: center; gap: 0.4rem; }
+
 b {
-  display: flex;
-  align-items: center;
-  gap: 0.3rem;
   color: var(--gain);
   font: 600 0.72rem/1.4 var(--font-small);
   white-space: nowrap;

@@ -3,13 +3,19 @@ import icons { Drawing, Icon }
 import ../game
 import ../rules/saga { Move }
 import ../rules/stores { Account, Store }
-import ../rules/story { Way }
+import ../rules/story { Topic, Way }
 import ../rules/times { Sign, Tide, Times }
 
 pub table store_icon(store: Store) -> Drawing {
   :grain    => icons.wheat
   :kin      => icons.users
   :standing => icons.flame
+}
+
+pub table topic_icon(topic: Topic) -> Drawing {
+  :grain    => icons.wheat
+  :marriage => icons.heart
+  :walls    => icons.brick_wall
 }
 
 pub table way_icon(way: Way) -> Drawing {
@@ -73,7 +79,14 @@ pub view Signs(times: Times, beside: Times, ...ul) {
   <ul class="signs" ...>
     for tide in Tide.all {
       sign = times.sign(tide)
-      <li class.changed={not beside.has(sign)}><Icon name={sign_icon(sign)}/>{sign.title}</li>
+      has_changed = not beside.has(sign)
+      <li
+        class.changed={has_changed}
+        title={if has_changed { some("This has changed") } else { none }}
+      >
+        <Icon name={sign_icon(sign)}/>
+        {sign.title}
+      </li>
     }
   </ul>
 }
