@@ -1,6 +1,7 @@
 import widgets/dialog
 import ./views/bar { Bar }
 import ./views/floor { Floor }
+import ./views/remains { Remains }
 import ./views/scene { Scene }
 import ./views/tablet { Tablet }
 
@@ -11,6 +12,7 @@ view Page() {
       <Scene/>
       <Tablet/>
       <Floor/>
+      <Remains/>
     </main>
     <dialog.ConfirmDialog/>
   </div>
