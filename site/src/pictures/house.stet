@@ -7,7 +7,7 @@ import ./people { Person }
 import ./walls { Bequests, BrickPattern }
 
 pub view House(saga: Saga) {
-  is_lived_in = saga.stage is not :departed | :died_out(_)
+  is_lived_in = not saga.stage.is_over()
 
   <defs><BrickPattern/></defs>
   <g class="house" class.abandoned={not is_lived_in}>

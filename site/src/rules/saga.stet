@@ -28,6 +28,8 @@ pub type Stage =
 
 pub Stage is Json
 
+pub fn Stage.is_over(self) -> Bool { self is :departed | :died_out(_) }
+
 pub type Move = begin(name: Text) | settle(Way) | go_on | bury(forgotten: Int?)
 
 // `heeded` counts the choices that the dead favored, and `misled` those of them that went badly.

@@ -6,6 +6,7 @@ import ../pictures/bones { Bones }
 import ../rules/counsel { Advice, Echo }
 import ../rules/lineage { Life, most_remembered }
 import ../rules/matter { Matter }
+import ../rules/saga { lives }
 import ./lessons { Lessons }
 import ./parts { Signs, ordinal, way_icon }
 
@@ -32,8 +33,12 @@ view EmptyPlace(place: Int) {
 view Grave(ancestor: Life) {
   live advice = game.current.voices().first_where(advice => advice.speaker == ancestor.number)
 
-  // At a death, what matters is how an ancestor's times compare with the next life's.
-  live times = if game.current.stage is :dead(coming) { coming } else { game.living.times }
+  // An ancestor's times are compared with those of whoever they will advise next.
+  live times = match game.current.stage {
+    :dead(coming) if game.living.number < lives => coming
+    :dead(_) | :departed | :died_out(_) => ancestor.times
+    else => game.living.times
+  }
 
   <article class="grave life-{ancestor.number}" class.speaking={game.current.stage is :facing(_)}>
     <header>

@@ -10,11 +10,7 @@ pub view Scene() {
   times = game.living.times
   stage = game.current.stage
 
-  <div
-    class="scene"
-    class.dry={times.is_dry}
-    class.night={stage is :dead(_) | :departed | :died_out(_)}
-  >
+  <div class="scene" class.dry={times.is_dry} class.night={stage is :dead(_) or stage.is_over()}>
     <svg viewBox="0 0 700 480" role="img" aria-label="The house, cut open, between its neighbors">
       <g class="outdoors"><Land times={times}/></g>
 
@@ -22,7 +18,7 @@ pub view Scene() {
       <House saga={game.current} key={game.current.lineage.forgotten().size}/>
       if stage is :facing(matter) { <Visitor party={matter.story.party}/> }
     </svg>
-    if stage is not :departed | :died_out(_) {
+    if not stage.is_over() {
       <div class="almanac">
         <p class="kicker">"Life {game.living.number} of {lives}"</p>
         <Signs

@@ -2,6 +2,7 @@
 import ../game
 import ./birth { Birth }
 import ./dilemma { Dilemma, Outcome }
+import ./ending { ColdHearth, Departure }
 import ./funeral { Funeral }
 
 pub view Tablet() {
@@ -11,7 +12,8 @@ pub view Tablet() {
       :facing(matter) => <Dilemma matter={matter}/>
       :settled(memory, account) => <Outcome memory={memory} account={account}/>
       :dead(coming) => <Funeral coming={coming}/>
-      :departed | :died_out(_) => <h2>"{game.living.name} has died"</h2>
+      :departed => <Departure/>
+      :died_out(account) => <ColdHearth account={account}/>
     }
   </div>
 }

@@ -1,0 +1,69 @@
+import test_tabs { css, open_tab }
+import ../fixtures { hardest, open_as_dunu }
+import ../rules/matter { Matter }
+import ../rules/story { Way }
+
+with test_tabs
+
+test "a house that can't pay its dues dies out, and another can be founded" {
+  tab = open_as_dunu(:dead(hardest), stores: Stores { grain: 1, kin: 3, standing: 2 })
+  tab.click("Forget Kira")
+  tab.click("Let the name go")
+  expect tab.texts(css("#telling")) == ["The hearth goes cold"]
+  expect tab.texts(css(".entries li")).last() == "The house couldn't pay, so people left −1 kin"
+  expect tab.has_text(css(".dig"), "finds 4 burials, 1 added wall and 1 knotted cord.")
+  tab.click("Found another house")
+  expect tab.texts(css("#telling")) == ["A town with no streets"]
+  expect tab.count(css(".grave, .layer")) == 0
+}
+
+test "the tally counts advice that was heeded and went badly" {
+  tab = open_as_dunu(:facing(:shell_trader), stores: Stores { kin: 2 })
+  expect tab.texts(css(".way-closed .whisper")) == ["Ama warns"]
+  tab.click(css(".way-closed"))
+  expect tab.texts(css(".entries li"))
+    == ["It went badly −2 kin", "You defied the dead −1 standing"]
+  tab.click("Let the years pass")
+  expect tab.texts(css(".tally dd")) == ["0 of 1", "0", "0"]
+
+  misled = open_as_dunu(:facing(:empty_basket), stores: Stores { grain: 0, kin: 1 })
+  misled.click(css(".way-open"))
+  misled.click("Let the years pass")
+  expect misled.texts(css(".tally dd")) == ["0 of 1", "1", "1"]
+}
+
+// Reads the matter and the times from the page, and makes a choice that goes well in them.
+fn choose_well(tab: test_tabs.BrowserTab) {
+  title = tab.texts(css("#telling"))[0]
+  matter = Matter.all.first_where(it => it.story.title == title) else panic("no matter is shown")
+  signs = tab.texts(css(".almanac li"))
+  way = Way.all.first_where(it => signs.has(matter.story.choice(it).needs.title))
+    else panic("nothing goes well")
+  tab.click(css(".way-{way.name}"))
+}
+
+test "eight lives are played to the end, and the founder is remembered through them all" {
+  tab = open_tab("/")
+  for life in 1..=8 {
+    expect tab.texts(css(".almanac .kicker")) == ["Life {life} of 8"]
+    tab.type("Your name", "Life {life}")
+    tab.click("Climb down the ladder")
+    for _ in 0..4 {
+      expect tab.count(css(".verdict")) == min(life - 1, 3)
+      choose_well(tab)
+      tab.click("Let the years pass")
+    }
+
+    if life <= 3 {
+      tab.click("Bury Life {life} under the floor")
+    } else {
+      tab.click("Forget Life {life - 2}")
+      tab.click("Let the name go")
+    }
+  }
+
+  expect tab.texts(css(".telling strong")) == ["Life 1, Life 7, Life 8"]
+  expect tab.texts(css(".tally dd"))[0] == "32 of 32"
+  expect tab.has_text(css(".dig"), "finds 8 burials")
+  expect tab.count(css(".nameless")) == 5
+}
