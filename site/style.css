@@ -25,6 +25,7 @@
   scroll-padding-top: 8rem;
 }
 
+dialog { background: var(--plaster); color: var(--ink); }
 html, body { background: var(--earth); }
 
 /* Each life has a pigment, which it wears while it lives and speaks in afterward. */

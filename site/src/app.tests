@@ -1,4 +1,5 @@
 import test_tabs { css, open_tab }
+import ./fixtures { hardest, open_as_dunu, open_saved }
 
 with test_tabs
 
@@ -41,4 +42,63 @@ test "each move puts the focus on what happened next" {
   expect tab.is_focused(css("#telling"))
   tab.click(css(".way-closed"))
   expect tab.is_focused(css("#telling"))
+}
+
+test "the help opens and closes without losing a half-typed name" {
+  tab = open_tab("/")
+  tab.type("Your name", "Tu")
+  tab.click("How to play")
+  expect tab.is_visible("The times decide")
+  tab.press("escape")
+  expect not tab.is_visible("The times decide")
+  expect tab.value("Your name") == "Tu"
+}
+
+test "starting over asks first" {
+  tab = open_as_dunu(:facing(:empty_basket))
+  tab.click("Start over")
+  tab.click("Stay")
+  expect tab.count(css(".grave")) == 3
+  tab.click("Start over")
+  tab.click("Abandon it")
+  expect tab.count(css(".grave")) == 0 and tab.value("Your name") == "Ama"
+}
+
+test "a saved game that can't be read is explained, and a new one can be played" {
+  tab = open_saved(`{"lineage": 7}`)
+  expect tab.is_visible("Your saved game couldn't be read, so this is a new one.")
+  tab.click("Climb down the ladder")
+  expect tab.texts(css("#telling")) == ["The first wall"]
+}
+
+test "the game goes on when the browser won't save it" {
+  tab = open_tab("/")
+  tab.click("Climb down the ladder")
+  tab.set_storage_full(true)
+  tab.click(css(".way-closed"))
+  expect tab.texts(css("#telling")) == ["It went well"]
+  tab.click("Let the years pass")
+  expect tab.count(css(".choice")) == 3
+}
+
+test "a double click doesn't skip the outcome" {
+  tab = open_tab("/")
+  tab.click("Climb down the ladder")
+  tab.double_click(css(".way-joined"))
+  expect tab.texts(css("#telling")) == ["It went well"]
+  tab.double_click("Let the years pass")
+  expect tab.count(css(".choice")) == 3
+}
+
+test "nothing runs off the side of a phone" {
+  tab = open_as_dunu(each(:facing(:empty_basket), :dead(hardest), :departed))
+  tab.resize(360, 740)
+  expect not tab.overflows_horizontally(css("html"))
+}
+
+test "random steps never break the page" {
+  set_time_limit(120s)
+  tab = open_as_dunu(:dead(hardest))
+  tab.run_random_steps(150)
+  expect tab.count(css("#telling")) == 1 and tab.count(css(".grave")) <= 3
 }

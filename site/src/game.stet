@@ -6,6 +6,7 @@ live saved = storage.slot("saga", Saga())
 
 pub live current: Saga = @saved.value
 pub live living = @current.lineage.living
+pub live is_unreadable = @saved.is_unreadable
 
 pub fn play(move: Move) {
   luck = Random.below(1_000_000_000)

@@ -28,6 +28,10 @@ h1 { flex: 1; margin: 0; color: inherit; font-size: 1.25rem; font-style: italic;
 .gauge { grid-column: 1 / -1; height: 4px; border-radius: 2px; background: #ffffff22; }
 .gauge span { display: block; height: 100%; border-radius: 2px; background: var(--fill); transition: width 0.6s; }
 
+.tools { display: flex; }
+.tools button { color: var(--bone); }
+.tools button:hover { background: #ffffff22; }
+
 @media (max-width: 900px) {
   .bar { flex-wrap: wrap; column-gap: 0.3rem; }
   h1 { font-size: 1.05rem; }

@@ -12,6 +12,9 @@ pub view Birth(dues: Account?) {
 }
 
 view Founding() {
+  if game.is_unreadable {
+    <p class="alert warning">"Your saved game couldn't be read, so this is a new one."</p>
+  }
   <p class="kicker">"Nine thousand years ago"</p>
   <h2 id="telling" tabindex="-1">"A town with no streets"</h2>
   <p>
