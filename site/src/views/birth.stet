@@ -63,13 +63,7 @@ view NameForm() {
         aria-describedby="name-fault"
       />
     </label>
-    <button
-      class="primary"
-      disabled={@fault is not none}
-      on.click={if event.click_count > 1 { event.prevent_default() }}
-    >
-      "Climb down the ladder"
-    </button>
+    <button class="primary" disabled={@fault is not none}>"Climb down the ladder"</button>
     <p id="name-fault" role="status">
       if @fault is some(fault) { {explain(fault)} }
     </p>

@@ -8,7 +8,7 @@ import ../rules/matter { Matter }
 import ../rules/saga { matters_in_a_life, stakes }
 import ../rules/stores { Account }
 import ../rules/story { Way }
-import ./parts { Amount, Entries, MoveButton, way_icon }
+import ./parts { Amount, Entries, way_icon }
 
 // How old someone is at each of the matters of their life.
 const ages = [16, 23, 31, 42]
@@ -36,7 +36,7 @@ view ChoiceButton(matter: Matter, way: Way) {
 
   choice = matter.story.choice(way)
 
-  <MoveButton move={:settle(way)} class="plain choice way-{way.name}">
+  <button type="button" class="plain choice way-{way.name}" on.click={game.play(:settle(way))}>
     <span class="hand"><Icon name={way_icon(way)}/>{way.title}</span>
     <span class="label">{choice.label}</span>
     <span class="notes">
@@ -46,7 +46,7 @@ view ChoiceButton(matter: Matter, way: Way) {
       if @regard != 0 { <Amount store={:standing} amount={@regard}/> }
       if choice.leaves is some(legacy) { <Terms legacy={legacy}/> }
     </span>
-  </MoveButton>
+  </button>
 }
 
 view Whisper(speaker: Int, stance: Stance) {
@@ -90,6 +90,6 @@ pub view Outcome(memory: Memory, account: Account) {
     }
   </section>
   <div class="actions">
-    <MoveButton move={:go_on} class="primary">"Let the years pass"</MoveButton>
+    <button type="button" class="primary" on.click={game.play(:go_on)}>"Let the years pass"</button>
   </div>
 }

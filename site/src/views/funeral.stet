@@ -3,7 +3,7 @@ import ../game
 import ../rules/saga { lives }
 import ../rules/times { Times }
 import ./lessons { Lessons }
-import ./parts { MoveButton, Signs }
+import ./parts { Signs }
 
 pub view Funeral(coming: Times) {
   life = game.living
@@ -31,7 +31,9 @@ pub view Funeral(coming: Times) {
   </section>
   if not game.current.lineage.is_full() {
     <div class="actions">
-      <MoveButton move={:bury(none)} class="primary">"Bury {life.name} under the floor"</MoveButton>
+      <button type="button" class="primary" on.click={game.play(:bury(none))}>
+        "Bury {life.name} under the floor"
+      </button>
     </div>
   }
 }

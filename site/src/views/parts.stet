@@ -1,7 +1,5 @@
 // Small pieces that several parts of the page share.
 import icons { Drawing, Icon }
-import ../game
-import ../rules/saga { Move }
 import ../rules/stores { Account, Store }
 import ../rules/story { Topic, Way }
 import ../rules/times { Sign, Tide, Times }
@@ -47,13 +45,6 @@ pub table ordinal(number: Int) -> Str {
 
 pub fn signed(amount: Int) -> Text {
   if amount < 0 { "−{-amount}" } else { "+{amount}" }
-}
-
-// Each move puts new buttons under the pointer, so the second half of a double click is ignored.
-pub view MoveButton(move: Move, children: view(), ...button) {
-  <button type="button" on.click={if event.click_count < 2 { game.play(move) }} ...>
-    children()
-  </button>
 }
 
 pub view Amount(store: Store, amount: Int) {
