@@ -1,5 +1,6 @@
 import test_tabs { css, open_tab }
 import ./fixtures { hardest, open_as_dunu, open_saved }
+import ./rules/stores
 
 with test_tabs
 
@@ -101,4 +102,20 @@ test "random steps never break the page" {
   tab = open_as_dunu(:dead(hardest))
   tab.run_random_steps(150)
   expect tab.count(css("#telling")) == 1 and tab.count(css(".grave")) <= 3
+}
+
+test "a new life is told how the times have turned" {
+  tab = open_as_dunu(:dead(hardest))
+  tab.click("Forget Besh")
+  tab.click("Let the name go")
+  expect tab.texts(css("#telling")) == ["A new house on the old walls"]
+  expect tab.texts(css(".telling strong")) == ["The travelers have stopped coming."]
+}
+
+test "a gain that the house can't hold is shown as lost" {
+  tab = open_as_dunu(:facing(:empty_basket), stores: stores.Stores { grain: 11 })
+  tab.click(css(".way-closed"))
+  expect tab.texts(css(".entries li"))
+    == ["It went well +2 grain", "More than the house can hold −1 grain"]
+  expect tab.texts(css(".store"))[0] == "Grain 12"
 }

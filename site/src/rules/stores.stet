@@ -36,6 +36,12 @@ pub fn total(entries: [Entry], store: Store) -> Int {
 pub data Account { entries: List<Entry>, before: Stores, after: Stores, shortfall: Int }
 pub Account is Json
 
+// What was gained beyond all that the house can hold.
+pub fn Account.surplus(self, store: Store) -> Int {
+  paid_in_kin = if store == :kin { @shortfall } else { 0 }
+  max(@before.level(store) + total(@entries, store) - paid_in_kin - most, 0)
+}
+
 // Gains and losses are netted first, so their order doesn't matter.
 pub fn reckon(before: Stores, entries: List<Entry>) -> Account {
   spec grain_due = before.grain + total(entries, :grain)

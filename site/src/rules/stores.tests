@@ -19,5 +19,12 @@ test "a loss that a gain covers costs no kin, whichever comes first" {
 }
 
 test "what the house can't hold is lost" {
-  expect reckon(Stores { grain: 11 }, [entry(:grain, 4)]).after.grain == 12
+  account = reckon(Stores { grain: 11 }, [entry(:grain, 4)])
+  expect account.after.grain == 12
+  expect Store.all.map(store => account.surplus(store)) == [3, 0, 0]
+}
+
+test "kin who leave to pay a shortfall aren't also counted as surplus" {
+  account = reckon(Stores { grain: 0, kin: 12 }, [entry(:grain, -1), entry(:kin, 2)])
+  expect account.after.kin == 12 and account.surplus(:kin) == 1
 }

@@ -2,6 +2,7 @@
 import ../game
 import ../rules/saga { NameFault, lives, longest_name }
 import ../rules/stores { Account }
+import ../rules/times { Sign }
 import ./parts { Entries, ordinal }
 
 pub view Birth(dues: Account?) {
@@ -37,8 +38,29 @@ view Inheritance(account: Account) {
       "A new house on the old walls"
     }
   </h2>
-  <p>"The household is yours now, and so is all that the dead have built and promised."</p>
+  <p>
+    if turned_sign() is some(sign) {
+      <strong>{news(sign)}</strong>
+    } else {
+      "The times are what they were."
+    }
+    " The household is yours now, with all that the dead have built and promised."
+  </p>
   <Entries account={account}/>
+}
+
+fn turned_sign() -> Sign? {
+  parent = try game.current.lineage.ancestors.last()
+  Sign.all.first_where(sign => game.living.times.has(sign) and not parent.times.has(sign))
+}
+
+table news(sign: Sign) -> Str {
+  :wet     => "The rains have come back."
+  :dry     => "The river has shrunk to a thread."
+  :roomy   => "Many have left, and there is room to build again."
+  :crowded => "The town has filled to its last gap."
+  :busy    => "There are travelers on the paths again."
+  :empty   => "The travelers have stopped coming."
 }
 
 fn explain(fault: NameFault) -> Text {

@@ -62,6 +62,12 @@ pub view Entries(account: Account) {
         <Amount store={:kin} amount={-account.shortfall}/>
       </li>
     }
+    for store in Store.all if account.surplus(store) > 0 {
+      <li>
+        <span>"More than the house can hold "</span>
+        <Amount store={store} amount={-account.surplus(store)}/>
+      </li>
+    }
   </ul>
 }
 
