@@ -7,7 +7,7 @@
   --font-sans: "Iowan Old Style", "Palatino Linotype", Palatino, Georgia, "Liberation Serif", serif;
   --font-heading: var(--font-sans);
   --font-small: system-ui, "Liberation Sans", sans-serif;
-  --font-size: 17px;
+  --font-size: 1.0625rem;
   --radius: 8px;
 
   --plaster: #faf1de;
@@ -26,7 +26,8 @@
 }
 
 dialog { background: var(--plaster); color: var(--ink); }
-html, body { background: var(--earth); }
+dialog button.danger { background: var(--loss); }
+html, body, .light { background: var(--earth); }
 
 /* Each life has a pigment, which it wears while it lives and speaks in afterward. */
 .life-1 { --pigment: #f0b344; }
@@ -41,7 +42,7 @@ html, body { background: var(--earth); }
 .mound {
   display: grid;
   grid-template-columns: var(--edge) minmax(0, 1.3fr) minmax(27rem, 1fr) var(--edge);
-  grid-template-rows: minmax(clamp(29rem, 100dvh - 20rem, 34rem), auto);
+  grid-template-rows: minmax(clamp(28rem, 100dvh - 20.5rem, 34rem), auto);
 }
 
 .kicker {
@@ -67,6 +68,15 @@ html, body { background: var(--earth); }
   white-space: nowrap;
 }
 .signs li.changed { background: #ffd98a; border-color: #d9a53c; color: var(--ink); font-weight: 600; }
+
+/* The matter and all three voices should fit in the window together. */
+@media (min-width: 901px) and (max-height: 780px), (901px <= width <= 1150px) {
+  html { font-size: 87.5%; }
+}
+
+@media (min-width: 1600px) and (min-height: 940px) {
+  html { font-size: 115%; }
+}
 
 @media (max-width: 900px) {
   .mound { display: flex; flex-direction: column; }

@@ -1,6 +1,6 @@
 import test_tabs { css, open_tab }
 import ./fixtures { hardest, open_as_dunu, open_saved }
-import ./rules/stores
+import ./rules/stores { Stores }
 
 with test_tabs
 
@@ -113,7 +113,7 @@ test "a new life is told how the times have turned" {
 }
 
 test "a gain that the house can't hold is shown as lost" {
-  tab = open_as_dunu(:facing(:empty_basket), stores: stores.Stores { grain: 11 })
+  tab = open_as_dunu(:facing(:empty_basket), stores: Stores { grain: 11 })
   tab.click(css(".way-closed"))
   expect tab.texts(css(".entries li"))
     == ["It went well +2 grain", "More than the house can hold −1 grain"]

@@ -1,5 +1,5 @@
 .house { animation: raise 1.4s ease-out; transition: filter 2s; }
-.abandoned { filter: brightness(0.55) saturate(0.7); }
+.abandoned { filter: brightness(0.75) saturate(0.7); }
 
 .mud { fill: #a9744a; }
 .plaster { fill: #f2dfb8; }

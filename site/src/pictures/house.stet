@@ -15,7 +15,7 @@ pub view House(saga: Saga) {
     <Bequests bequests={saga.bequests}/>
     for i in 0..saga.stores.standing { <Handprint x={284 + i * 16} y={304 + i % 2 * 5}/> }
     <Oven is_lit={is_lived_in}/>
-    <Ladder/>
+    if is_lived_in { <Ladder/> }
     if saga.stage is :facing(_) { <Breaths ancestors={saga.lineage.ancestors}/> }
     if is_lived_in {
       for i in 0..saga.stores.grain { <Jar x={490 + i % 3 * 23} y={480 - i / 3 * 28}/> }
@@ -26,6 +26,24 @@ pub view House(saga: Saga) {
         <Head life={saga.lineage.living}/>
       }
     }
+  </g>
+  if saga.stage == :departed { <Procession kin={saga.stores.kin}/> }
+}
+
+// Those who are left go off across the roofs, with the ladder over their heads.
+view Procession(kin: Int) {
+  <g class="procession">
+    for i in 0..kin {
+      <Person
+        x={320 + kin * 11 - i * 22}
+        y={262}
+        size={1.0 - F64(i % 3) * 0.18}
+        cloth={cloths[i % cloths.size]}
+      >
+        ""
+      </Person>
+    }
+    <g class="ladder" transform="translate(430 206) rotate(-91) scale(0.8)"><Rungs/></g>
   </g>
 }
 
@@ -49,10 +67,12 @@ view Shell() {
 }
 
 view Ladder() {
-  <g class="ladder" transform="translate(244 480) skewX(7)">
-    <path d="M0 0 V-250 M22 0 V-250" stroke-width="4"/>
-    for rung in 1..=11 { <path d="M0 {rung * -21} h22" stroke-width="3"/> }
-  </g>
+  <g class="ladder" transform="translate(244 480) skewX(7)"><Rungs/></g>
+}
+
+view Rungs() {
+  <path d="M0 0 V-250 M22 0 V-250" stroke-width="4"/>
+  for rung in 1..=11 { <path d="M0 {rung * -21} h22" stroke-width="3"/> }
 }
 
 view Oven(is_lit: Bool) {

@@ -5,8 +5,7 @@ import ./bones { Bones }
 // forgotten are found down here.
 pub view Stratum(number: Int, has_bones: Bool) {
   <svg viewBox="0 0 700 96" aria-hidden="true">
-    <path d="M130 0 h20 V96 h-20 Z M550 0 h20 V96 h-20 Z" fill="url(#bricks)" opacity="0.55"/>
-    <path d="M0 94 H700" stroke="#e9d8b4" stroke-width="3" opacity="0.35"/>
+    <path d="M130 -96 h20 V192 h-20 Z M550 -96 h20 V192 h-20 Z" fill="url(#bricks)" opacity="0.55"/>
     <g fill="#b5643a" opacity="0.5">
       for i in 0..7 {
         (x, y) = ((i * 101 + number * 53) % 680, 16 + (i * 37 + number * 29) % 64)

@@ -57,8 +57,8 @@ pub const leopard_match = Story {
     leaves: :roof_room,
   },
   joined: Choice {
-    label: "Take her now, and send barley each harvest",
-    deed: "took her in for a share of our harvest",
+    label: "Take her in, for half of the next harvest",
+    deed: "took her in for half of a harvest",
     needs: :wet,
     well: "We never missed the barley, and she brought her little brothers.",
     badly: "We couldn't pay. They fetched her home, and he went after her.",
@@ -129,7 +129,7 @@ pub const runaway_bride = Story {
 }
 
 pub const two_suitors = Story {
-  title: "Two brothers, one basket maker",
+  title: "The silent brother",
   topic: :marriage,
   party: :family,
   trouble: :quarrel,

@@ -37,7 +37,7 @@ pub view Bar() {
         class="ghost icon"
         aria-label="Start over"
         data-tip="Start over"
-        on.click={await ask_to_start_over()}
+        on.click={ask_to_start_over()}
       >
         <Icon name={icons.rotate_ccw}/>
       </button>
@@ -47,7 +47,9 @@ pub view Bar() {
   if @shows_help { <Help on.close={@shows_help = false}/> }
 }
 
-fn ask_to_start_over() {
+action ask_to_start_over() {
+  skip if running
+
   is_sure = await dialog.confirm(
     "Abandon this house?",
     detail: "Everyone in it, and everyone under it, will be forgotten.",

@@ -24,13 +24,13 @@ view Founding() {
   </p>
   <p>
     "You will lead one house for {lives} short lives. Each life that you finish becomes an ancestor, "
-    "and advises the next from what happened to them. "
-    <em>"The times will change. Their advice will not."</em>
+    "and advises the next. What goes well depends on the times, which are written in the sky. "
+    <em>"The times will change. The advice will not."</em>
   </p>
 }
 
 view Inheritance(account: Account) {
-  <p class="kicker">"The {ordinal(game.living.number)} life of {lives}"</p>
+  <p class="kicker">"The {ordinal(game.living.number)} life"</p>
   <h2 id="telling" tabindex="-1">
     if game.current.lineage.forgotten().is_empty() {
       "A child takes the ladder"

@@ -25,7 +25,7 @@ pub view ColdHearth(account: Account) {
   <section class="telling">
     <p class="kicker">"No kin are left"</p>
     <h2 id="telling" tabindex="-1" class="badly">"The hearth goes cold"</h2>
-    <p>"The neighbors take the ladder. Under the floor, the advice goes on for a while."</p>
+    <p>"The neighbors borrow the ladder, and begin to throw their ashes in through the roof."</p>
     <Entries account={account}/>
     <Reckoning/>
   </section>

@@ -51,14 +51,16 @@ view Grave(ancestor: Life) {
     </header>
     if @advice is some(advice) { <Voice advice={advice}/> } else { <Lessons life={ancestor}/> }
     if game.current.stage is :dead(_) and game.current.lineage.is_full() {
-      <button type="button" class="forget" on.click={await ask_to_forget(ancestor)}>
+      <button type="button" class="forget" on.click={ask_to_forget(ancestor)}>
         "Forget {ancestor.name}"
       </button>
     }
   </article>
 }
 
-fn ask_to_forget(ancestor: Life) {
+action ask_to_forget(ancestor: Life) {
+  skip if running
+
   number = ancestor.number
   shown = copy game.current
   is_sure = await dialog.confirm(
@@ -76,7 +78,7 @@ fn ask_to_forget(ancestor: Life) {
 view Voice(advice: Advice) {
   way = advice.memory.way
 
-  <blockquote key={game.living.memories.size}>"“{advice.memory.telling()}”"</blockquote>
+  <blockquote>"“{advice.memory.telling()}”"</blockquote>
   <p class="verdict {advice.stance.name}">
     <Icon name={way_icon(way)}/>
     match advice.stance {

@@ -68,7 +68,7 @@ test "a rebuilding shows what each ancestor knows, and can't be skipped" {
   tab = open_as_dunu(:dead(hardest))
   expect tab.texts(css(".life-2 .lessons li")) == [
     "A hand in the bin: Closed hand went badly",
-    "Two brothers, one basket maker: Open hand went well",
+    "The silent brother: Open hand went well",
     "Feet overhead: Closed hand went well",
     "A house against yours: Open hand went badly",
   ]

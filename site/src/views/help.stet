@@ -17,8 +17,8 @@ pub view Help(on.close) {
     <p>
       "Each ancestor recalls the most similar thing in their own life. They urge what went well and "
       "warn against what went badly. Their own times are on their grave, with whatever has changed "
-      "struck out. Doing what most of them urge wins 1 standing, and doing what most of them warn "
-      "against costs 1."
+      "struck out. A choice wins 1 standing if more of them urge it than warn against it, and costs "
+      "1 if it's the other way round."
     </p>
     <h3>"Three names"</h3>
     <p>

@@ -11,10 +11,10 @@
 h2, .untouched { grid-column: 2 / 4; margin: 0.6rem 0; color: var(--faded-bone); font-style: italic; }
 h2 { font-size: 1.2rem; font-weight: 400; }
 
-.layer { grid-column: 1 / -1; display: grid; grid-template-columns: subgrid; align-items: center; background: #3a261b; }
+.layer { grid-column: 1 / -1; display: grid; grid-template-columns: subgrid; align-items: center; overflow: hidden; border-bottom: 2px solid #e9d8b438; background: #3a261b; }
 .layer:nth-of-type(3n + 2) { background: #32251e; }
 .layer:nth-of-type(3n) { background: #43291b; }
-.layer > :global(svg) { grid-column: 2; width: 100%; color: #a8957c; }
+.layer > :global(svg) { grid-column: 2; width: 100%; overflow: visible; color: #a8957c; }
 
 .finds { grid-column: 3; padding: 0.6rem 0 0.6rem 0.8rem; }
 h3 { margin: 0; color: var(--pigment); font-size: 1.1rem; }
@@ -30,5 +30,6 @@ li small { color: var(--faded-bone); font: 0.76rem var(--font-small); white-spac
   .remains { order: 3; display: block; }
   h2, .untouched { margin: 1rem; }
   .layer { display: block; }
+  .layer > :global(svg) { overflow: hidden; }
   .finds { padding: 0.4rem 1rem 0.8rem; }
 }

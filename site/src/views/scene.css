@@ -23,6 +23,7 @@
 }
 
 .scene.night { background: linear-gradient(transparent, #8a5a5acc 55%) #1d1c3a; }
+.scene.dawn { background: linear-gradient(transparent, #ffd9a0 42%) #d9899a; }
 .outdoors { transition: filter 2s; }
 .night .outdoors { filter: brightness(0.5) saturate(0.6); }
 

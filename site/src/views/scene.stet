@@ -10,7 +10,12 @@ pub view Scene() {
   times = game.living.times
   stage = game.current.stage
 
-  <div class="scene" class.dry={times.is_dry} class.night={stage is :dead(_) or stage.is_over()}>
+  <div
+    class="scene"
+    class.dry={times.is_dry}
+    class.night={stage is :dead(_) | :died_out(_)}
+    class.dawn={stage == :departed}
+  >
     <svg viewBox="0 0 700 480" role="img" aria-label="The house, cut open, between its neighbors">
       <g class="outdoors"><Land times={times}/></g>
 
@@ -18,7 +23,7 @@ pub view Scene() {
       <House saga={game.current} key={game.current.lineage.forgotten().size}/>
       if stage is :facing(matter) { <Visitor party={matter.story.party}/> }
     </svg>
-    if not stage.is_over() {
+    if stage is :born(_) | :facing(_) | :settled(..) {
       <div class="almanac">
         <p class="kicker">"Life {game.living.number} of {lives}"</p>
         <Signs
