@@ -38,6 +38,9 @@ pub fn Legacy.first_entry(self) -> Entry {
 
 // What it does at the start of every later life.
 pub fn Legacy.lasting_entry(self) -> Entry {
+  claim result.store == @store and result.amount != 0
+  claim (result.amount > 0) == (@kind == :wall)
+
   Entry { reason: @title, store: @store, amount: if @kind == :wall { 1 } else { -1 } }
 }
 

@@ -45,6 +45,9 @@ pub type Saga {
   // Nobody dies without something to tell, so every ancestor has advice to give.
   claim every ancestor in @lineage.ancestors { not ancestor.memories.is_empty() }
   claim if @stage is :settled(..) | :dead(_) { not @lineage.living.memories.is_empty() }
+  // No life has more than its share of matters.
+  claim @lineage.living.memories.size <= matters_in_a_life
+  claim if @stage is :born(_) | :facing(_) { @lineage.living.memories.size < matters_in_a_life }
 
 pub Saga is Json
 
@@ -70,15 +73,25 @@ pub fn Saga.play(edit self, move: Move, luck: Int) -> Bool {
 
   claim if result and move is :bury(_) { @lineage.ancestors.has(before.lineage.living) }
 
+  // Any of the three can be chosen, and a burial is refused only if it doesn't make room.
+  claim if before.stage is :dead(_) and move is :bury(forgotten) {
+    result == before.lineage.can_bury(forgotten)
+  }
+
   // Only the ancestor who is chosen is forgotten, and nobody who is forgotten comes back.
   claim every number: Int {
     @lineage.has_forgotten(number)
       == (before.lineage.has_forgotten(number) or (result and move == :bury(number)))
   }
 
-  // No wall falls and no obligation ends, and they all count when a new life begins.
-  claim @bequests.size >= before.bequests.size
-  claim every i in 0..before.bequests.size { @bequests[i] == before.bequests[i] }
+  // A wall or an obligation comes only from a choice that promised it, and then it never ends.
+  claim @bequests == match (before.stage, move) {
+    (:facing(matter), :settle(way)) if matter.story.choice(way).leaves is some(legacy) =>
+      before.bequests + [Bequest { legacy, maker: before.lineage.living.number }]
+    else => before.bequests
+  }
+
+  // They all count when a new life begins, whoever has just been forgotten.
   claim if result and move is :bury(_) and @stage != :departed {
     @stores == reckon(before.stores, dues(before.bequests, @lineage.living.times)).after
   }
@@ -108,6 +121,21 @@ pub fn Saga.name_fault(self, name: Str) -> NameFault? {
 
 // What the dead say about the matter that's being faced, or that has just been settled.
 pub fn Saga.voices(self) -> List<Advice> {
+  claim result.size <= 3
+  claim if @stage is :facing(matter) { result == counsel(@lineage, matter) }
+  claim if @stage is :facing(_) {
+    every ancestor in @lineage.ancestors {
+      any advice in result { advice.speaker == ancestor.number }
+    }
+  }
+
+  // Whatever the stage, nobody hears from the forgotten, or of a thing that never happened.
+  claim every advice in result {
+    any ancestor in @lineage.ancestors {
+      ancestor.number == advice.speaker and ancestor.memories.has(advice.memory)
+    }
+  }
+
   match @stage {
     :facing(matter) => counsel(@lineage, matter)
     :settled(memory, _) => counsel(@lineage, memory.matter)
@@ -116,11 +144,15 @@ pub fn Saga.voices(self) -> List<Advice> {
 }
 
 fn Saga.begin(edit self, name: Str, edit rng: Rng) {
+  require @stage is :born(_)
+
   @lineage.rename(unicode.trim(name))
   @stage = :facing(chance.next_matter(@lineage, @bequests, edit rng))
 }
 
 fn Saga.settle(edit self, matter: Matter, way: Way) {
+  require @stage == :facing(matter)
+
   memory = Memory { matter, way, went_well: matter.goes_well(way, @lineage.living.times) }
   regard = custom(counsel(@lineage, matter), way)
   account = reckon(@stores, consequences(memory, regard))
