@@ -119,3 +119,27 @@ test "a gain that the house can't hold is shown as lost" {
     == ["It went well +2 grain", "More than the house can hold −1 grain"]
   expect tab.texts(css(".store"))[0] == "Grain 12"
 }
+
+test "an oath shows its terms, is named as what will outlast you, and moves the gauges" {
+  tab = open_as_dunu(:facing(:spoiled_seed), stores: Stores { grain: 4, kin: 3, standing: 12 })
+  expect tab.texts(css(".telling .kicker")) == ["Dunu, aged 23 · Grain · 2 grain at stake"]
+  tab.click(css(".way-joined"))
+  expect tab.texts(css(".telling .kicker")) == ["Dunu, aged 23 · Weevils in the seed"]
+  expect tab.texts(css(".left-behind strong")) == ["First sheaves to the Aurochs"]
+  expect tab.texts(css(".entries li"))
+    == ["It went well +2 grain", "In return for the oath +3 grain"]
+  for place, width in ["75%", "25%", "100%"] {
+    style = tab.attribute(css(".store:nth-child({place + 1}) .gauge span"), "style") else ""
+    expect style.contains(" {width}")
+  }
+}
+
+test "a funeral lists the life that has just ended" {
+  tab = open_as_dunu(:dead(hardest))
+  expect tab.texts(css(".telling .lessons li")) == [
+    "The painter of cranes: Joined hands went well",
+    "Herders at the town's edge: Closed hand went well",
+    "She has come home: Open hand went well",
+    "The low field: Joined hands went badly",
+  ]
+}

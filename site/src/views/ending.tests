@@ -67,3 +67,18 @@ test "eight lives are played to the end, and the founder is remembered through t
   expect tab.has_text(css(".dig"), "finds 8 burials")
   expect tab.count(css(".nameless")) == 5
 }
+
+test "a choice that nobody spoke of isn't counted as heeded" {
+  tab = open_as_dunu(:facing(:shell_trader), stores: Stores { kin: 2 })
+  expect tab.count(css(".way-joined .whisper")) == 0
+  tab.click(css(".way-joined"))
+  tab.click("Let the years pass")
+  expect tab.texts(css(".tally dd")) == ["0 of 1", "0", "0"]
+}
+
+test "the dig counts a wall that was built in the last life" {
+  tab = open_as_dunu(:facing(:leopard_match), stores: Stores { kin: 2 })
+  tab.click(css(".way-closed"))
+  tab.click("Let the years pass")
+  expect tab.has_text(css(".dig"), "finds 3 burials, 2 added walls and 1 knotted cord.")
+}
