@@ -12,7 +12,7 @@
 .oven { fill: #b97f52; }
 .mouth { fill: #2c1c14; }
 .fire { fill: #ffab3d; transform-origin: 207px 480px; animation: flicker 0.7s infinite alternate; }
-.smoke { fill: none; stroke: #7d7068; stroke-width: 9; stroke-linecap: round; stroke-dasharray: 46 24; opacity: 0.18; animation: drift 7s linear infinite; }
+.smoke { fill: none; stroke: #7d7068; stroke-width: 9; stroke-linecap: round; stroke-dasharray: 46 24; --thickness: 0.25; opacity: var(--thickness); animation: drift 5s linear infinite; }
 
 .handprint { fill: #a23c24; stroke: #a23c24; stroke-width: 1.9; stroke-linecap: round; }
 .jar ellipse { fill: #efc44f; }
@@ -21,9 +21,9 @@
 
 .beads { fill: none; stroke: #2c1c14; stroke-width: 2.4; stroke-linecap: round; stroke-dasharray: 0 3; }
 .shroud { fill: var(--pigment); stroke: #5d3d24; stroke-width: 1.6; }
-.breath { fill: none; stroke: var(--pigment); stroke-width: 4; stroke-linecap: round; stroke-dasharray: 1 9; animation: drift 8s linear infinite; }
+.breath { fill: none; stroke: var(--pigment); stroke-width: 4; stroke-linecap: round; stroke-dasharray: 1 9; --thickness: 1; animation: drift 3s linear infinite; }
 
 @keyframes raise { from { translate: 0 260px; } }
 @keyframes arrive { from { opacity: 0; } }
 @keyframes flicker { to { scale: 0.9 0.78; } }
-@keyframes drift { to { stroke-dashoffset: -140; } }
+@keyframes drift { from { opacity: 0; } 50% { opacity: var(--thickness); } to { opacity: 0; translate: 0 -22px; } }

@@ -26,5 +26,5 @@
 .spots { stroke: #e2b783; stroke-width: 3.4; stroke-linecap: round; }
 text { fill: #3b2014; font-size: 16px; font-style: italic; text-anchor: middle; }
 
-@keyframes fall { to { stroke-dashoffset: -32; } }
+@keyframes fall { to { translate: -4px 15.5px; } }
 @keyframes arrive { from { opacity: 0; } }

@@ -37,7 +37,7 @@ view RainClouds() {
     <g transform="translate({x} {y})">
       <path
         class="rain"
-        d="M18 6 l-16 62 M42 6 l-18 70 M66 6 l-16 62 M90 6 l-18 70 M112 6 l-15 58"
+        d="M22 -10 l-16 62 M46 -14 l-18 70 M70 -10 l-16 62 M94 -14 l-18 70 M116 -10 l-15 58"
       />
       <path
         class="cloud"
