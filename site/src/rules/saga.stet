@@ -96,6 +96,13 @@ pub fn Saga.play(edit self, move: Move, luck: Int) -> Bool {
     @stores == reckon(before.stores, dues(before.bequests, @lineage.living.times)).after
   }
 
+  // Otherwise the stores change only by the account that the player is shown.
+  claim if result and @stage is :settled(_, account) {
+    @stores == reckon(before.stores, account.entries).after
+  }
+
+  claim if move is :begin(_) | :go_on { @stores == before.stores }
+
   var rng = random.new(luck)
   match (copy @stage, move) {
     (:born(_), :begin(name)) if @name_fault(name) is none => @begin(name, edit rng)
