@@ -1,5 +1,8 @@
-import test_tabs { css, open_tab }
-import ./fixtures { hardest, open_as_dunu, open_saved }
+import json
+import test_tabs { BrowserTab, css, open_tab }
+import ./fixtures { hardest, open_as_dunu, open_game, open_saved }
+import ./rules/players { play_out, play_until }
+import ./rules/saga { Saga }
 import ./rules/stores { Stores }
 
 with test_tabs
@@ -35,6 +38,56 @@ test "a reload comes back to the same matter, and a second tab follows along" {
   other = open_tab("/")
   other.click(css(".way-closed"))
   expect tab.texts(css("#telling")) == ["It went well"]
+}
+
+// Saves a game as another tab would, while this one is frozen and doesn't hear of it.
+fn save_unheard(tab: BrowserTab, saga: Saga) {
+  tab.store(:local, "saga", json.encode(saga), is_heard: false)
+}
+
+fn facing_after(matters: Int) -> Saga {
+  play_until(:seer, 0, saga => saga.stage is :facing(_) and saga.tally.settled == matters)
+}
+
+fn at_death_of(life: Int) -> Saga {
+  play_until(:seer, 0, saga => saga.stage is :dead(_) and saga.lineage.living.number == life)
+}
+
+test "a choice in a tab that has fallen behind doesn't settle the next matter" {
+  tab = open_game(facing_after(0))
+  newer = facing_after(1)
+  :facing(next) = newer.stage else panic("a matter should be waiting")
+  save_unheard(tab, newer)
+  expect tab.texts(css("#telling")) == ["The first wall"]
+  tab.click(css(".way-open"))
+  expect tab.stored(:local, "saga") == json.encode(newer)
+  expect tab.texts(css("#telling")) == [next.story.title]
+
+  // Now that it has caught up, its moves count again.
+  tab.click(css(".way-open"))
+  expect tab.is_visible("Let the years pass")
+}
+
+test "a tab that has fallen behind forgets nobody at a later funeral" {
+  shown = at_death_of(4)
+  var newer = copy shown
+  expect newer.play(:bury(2), 0)
+  newer = play_until(:seer, 0, saga => saga.stage is :dead(_), from: newer)
+  tab = open_game(shown)
+  save_unheard(tab, newer)
+  tab.click("Forget Ama")
+  tab.click("Let the name go")
+  expect tab.stored(:local, "saga") == json.encode(newer)
+  expect tab.texts(css("#telling")) == ["{newer.lineage.living.name} has died"]
+}
+
+test "an ending that's left open doesn't wipe out a house that was founded since" {
+  tab = open_game(play_out(each(:seer, :fool), 0))
+  newer = facing_after(5)
+  save_unheard(tab, newer)
+  tab.click("Found another house")
+  expect tab.stored(:local, "saga") == json.encode(newer)
+  expect tab.texts(css(".almanac .kicker")) == ["Life 2 of 8"]
 }
 
 test "each move puts the focus on what happened next" {

@@ -17,6 +17,12 @@ pub fn play(move: Move) {
   Window.focus("telling")
 }
 
+// Nobody is asked first, so this only replaces a game that's over. Another tab may have begun one.
+pub fn found_another() {
+  @saved.change(newest => if newest.stage.is_over() { newest = Saga() })
+  Window.focus("telling")
+}
+
 pub fn start_over() {
   @saved.set(Saga())
   Window.focus("telling")

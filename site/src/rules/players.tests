@@ -45,8 +45,13 @@ fn reasoned(saga: Saga, way: Way) -> Int {
     })
 }
 
-pub fn play_until(player: Player, seed: Int, is_done: fn(Saga) -> Bool) -> Saga {
-  var saga = Saga(), rng = random.new(seed)
+pub fn play_until(
+  player: Player,
+  seed: Int,
+  is_done: fn(Saga) -> Bool,
+  from: Saga = Saga(),
+) -> Saga {
+  var saga = from, rng = random.new(seed)
   while not is_done(saga) {
     move = player.move(saga, edit rng) else break
     expect saga.play(move, rng.below(1_000_000))

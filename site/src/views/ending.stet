@@ -63,7 +63,7 @@ view Reckoning() {
 
 view PlayAgain() {
   <div class="actions">
-    <button type="button" class="primary" on.click={game.start_over()}>
+    <button type="button" class="primary" on.click={game.found_another()}>
       "Found another house"
     </button>
   </div>
