@@ -1,9 +1,18 @@
 import widgets/dialog
+import ./game
 import ./views/bar { Bar }
 import ./views/floor { Floor }
 import ./views/remains { Remains }
 import ./views/scene { Scene }
 import ./views/tablet { Tablet }
+
+// No part of the page forgets an ancestor or abandons a house until the player has said yes.
+claim before game.play(move) {
+  if move is :bury(some(_)) { dialog.confirm returned true }
+}
+
+claim before game.start_over() { dialog.confirm returned true }
+claim never uses Storage.set except [game.play, game.found_another, game.start_over]
 
 view Page() {
   <div class="light">
