@@ -30,6 +30,15 @@ pub Stage is Json
 
 pub fn Stage.is_over(self) -> Bool { self is :departed | :died_out(_) }
 
+// The gains and losses that led to this stage, if it lists any.
+pub fn Stage.account(self) -> Account? {
+  match self {
+    :born(account) => account
+    :settled(_, account) | :died_out(account) => account
+    :facing(_) | :dead(_) | :departed => none
+  }
+}
+
 pub type Move = begin(name: Text) | settle(Way) | go_on | bury(forgotten: Int?)
 
 // `heeded` counts the choices that the dead favored, and `misled` those of them that went badly.
@@ -56,7 +65,8 @@ pub fn Saga.new() -> Saga { Saga { lineage: Lineage("Ama") } }
 // Returns false if the move can't be made now. `luck` seeds whatever is left to chance.
 pub fn Saga.play(edit self, move: Move, luck: Int) -> Bool {
   spec before = old self
-  claim result or self == before
+  claim result == is_allowed(before, move)
+  claim if result { comes_next(before, self) } else { self == before }
 
   // A memory is only ever made by settling the matter at hand, and says truly how that went.
   claim @lineage.living.memories == match (before.stage, move) {
@@ -73,11 +83,6 @@ pub fn Saga.play(edit self, move: Move, luck: Int) -> Bool {
 
   claim if result and move is :bury(_) { @lineage.ancestors.has(before.lineage.living) }
 
-  // Any of the three can be chosen, and a burial is refused only if it doesn't make room.
-  claim if before.stage is :dead(_) and move is :bury(forgotten) {
-    result == before.lineage.can_bury(forgotten)
-  }
-
   // Only the ancestor who is chosen is forgotten, and nobody who is forgotten comes back.
   claim every number: Int {
     @lineage.has_forgotten(number)
@@ -91,17 +96,20 @@ pub fn Saga.play(edit self, move: Move, luck: Int) -> Bool {
     else => before.bequests
   }
 
-  // They all count when a new life begins, whoever has just been forgotten.
-  claim if result and move is :bury(_) and @stage != :departed {
-    @stores == reckon(before.stores, dues(before.bequests, @lineage.living.times)).after
+  // The stores change only by an account that the player is shown. There's one for each matter, and
+  // one for each new life, in which all the bequests count, whoever has just been forgotten.
+  spec begins_a_life = result and move is :bury(_) and before.lineage.living.number < lives
+  claim if begins_a_life {
+    @stage.account() == reckon(before.stores, dues(before.bequests, @lineage.living.times))
   }
 
-  // Otherwise the stores change only by the account that the player is shown.
-  claim if result and @stage is :settled(_, account) {
-    @stores == reckon(before.stores, account.entries).after
+  claim if begins_a_life or (result and move is :settle(_)) {
+    @stage.account() is some(account)
+      and account == reckon(before.stores, account.entries)
+      and @stores == account.after
+  } else {
+    @stores == before.stores
   }
-
-  claim if move is :begin(_) | :go_on { @stores == before.stores }
 
   var rng = random.new(luck)
   match (copy @stage, move) {
@@ -115,6 +123,37 @@ pub fn Saga.play(edit self, move: Move, luck: Int) -> Bool {
   }
 
   true
+}
+
+// Each stage takes one kind of move. Any way can be chosen, and so can any of the three to forget.
+spec fn is_allowed(saga: Saga, move: Move) -> Bool {
+  ancestors = saga.lineage.ancestors
+  match (saga.stage, move) {
+    (:born(_), :begin(name)) => saga.name_fault(name) is none
+    (:facing(_), :settle(_)) | (:settled(..), :go_on) => true
+    (:dead(_), :bury(none)) => ancestors.size < 3
+    (:dead(_), :bury(some(number))) => ancestors.size == 3
+      and any ancestor in ancestors { ancestor.number == number }
+    else => false
+  }
+}
+
+// A life has four matters, and the house leaves after its eighth life. It ends sooner only if it
+// has no kin left, and then it shows the account that took the last of them.
+spec fn comes_next(before: Saga, after: Saga) -> Bool {
+  life = before.lineage.living
+  match before.stage {
+    :born(_) => after.stage is :facing(_)
+    :facing(_) =>
+      after.stage is :settled(memory, _) and after.lineage.living.memories.last() == memory
+    :settled(_, account) if after.stores.kin == 0 => after.stage == :died_out(account)
+    :settled(..) if life.memories.size < 4 => after.stage is :facing(_)
+    :settled(..) => after.stage is :dead(_)
+    :dead(_) if life.number >= 8 => after.stage == :departed
+    :dead(_) if after.stores.kin == 0 => after.stage is :died_out(_)
+    :dead(_) => after.stage is :born(some(_))
+    :departed | :died_out(_) => false
+  }
 }
 
 pub type NameFault = blank | too_long | taken
