@@ -44,7 +44,7 @@ pub fn advise(ancestor: Life, matter: Matter) -> Advice? {
 
 // The advice cites the ancestor's own life, nothing in that life was more like this matter, and it
 // urges what went well and warns against what went badly.
-spec fn is_true_to(ancestor: Life, matter: Matter, advice: Advice) -> Bool {
+pub spec fn is_true_to(ancestor: Life, matter: Matter, advice: Advice) -> Bool {
   advice.speaker == ancestor.number
     and ancestor.memories.has(advice.memory)
     and (every other in ancestor.memories {

@@ -3,7 +3,7 @@ import json { Json }
 import random { Rng }
 import unicode
 import ./chance
-import ./counsel { Advice, counsel, custom }
+import ./counsel { Advice, counsel, custom, is_true_to }
 import ./estate { Bequest, dues }
 import ./lineage { Lineage, Memory }
 import ./matter { Matter }
@@ -68,20 +68,36 @@ pub fn Saga.play(edit self, move: Move, luck: Int) -> Bool {
   claim result == is_allowed(before, move)
   claim if result { comes_next(before, self) } else { self == before }
 
+  // A life keeps its number and its times, and the heir gets the times that the funeral foretold.
+  spec life = before.lineage.living
+  claim (@lineage.living.number, @lineage.living.times) == match before.stage {
+    :dead(coming) if result => (life.number + 1, coming)
+    else => (life.number, life.times)
+  }
+
+  // It's named once, before its first matter, and takes that name to its grave.
+  claim match move {
+    :begin(name) if result => @lineage.living.name == unicode.trim(name)
+    :bury(_) if result => true
+    else => @lineage.living.name == life.name
+  }
+
   // A memory is only ever made by settling the matter at hand, and says truly how that went.
   claim @lineage.living.memories == match (before.stage, move) {
-    (:facing(matter), :settle(way)) => before.lineage.living.memories
-      + [Memory { matter, way, went_well: matter.goes_well(way, before.lineage.living.times) }]
+    (:facing(matter), :settle(way)) =>
+      life.memories + [Memory { matter, way, went_well: matter.goes_well(way, life.times) }]
     (:dead(_), :bury(_)) if result => []
-    else => before.lineage.living.memories
+    else => life.memories
   }
 
   // An ancestor is a life just as it was played, and the life that has just ended becomes one.
-  claim every ancestor in @lineage.ancestors {
-    before.lineage.ancestors.has(ancestor) or ancestor == before.lineage.living
+  claim if result and move is :bury(_) {
+    @lineage.ancestors.last() == life and every ancestor in @lineage.ancestors {
+      before.lineage.ancestors.has(ancestor) or ancestor == life
+    }
+  } else {
+    @lineage.ancestors == before.lineage.ancestors
   }
-
-  claim if result and move is :bury(_) { @lineage.ancestors.has(before.lineage.living) }
 
   // Only the ancestor who is chosen is forgotten, and nobody who is forgotten comes back.
   claim every number: Int {
@@ -92,13 +108,13 @@ pub fn Saga.play(edit self, move: Move, luck: Int) -> Bool {
   // A wall or an obligation comes only from a choice that promised it, and then it never ends.
   claim @bequests == match (before.stage, move) {
     (:facing(matter), :settle(way)) if matter.story.choice(way).leaves is some(legacy) =>
-      before.bequests + [Bequest { legacy, maker: before.lineage.living.number }]
+      before.bequests + [Bequest { legacy, maker: life.number }]
     else => before.bequests
   }
 
   // The stores change only by an account that the player is shown. There's one for each matter, and
   // one for each new life, in which all the bequests count, whoever has just been forgotten.
-  spec begins_a_life = result and move is :bury(_) and before.lineage.living.number < lives
+  spec begins_a_life = result and move is :bury(_) and life.number < lives
   claim if begins_a_life {
     @stage.account() == reckon(before.stores, dues(before.bequests, @lineage.living.times))
   }
@@ -168,12 +184,17 @@ pub fn Saga.name_fault(self, name: Str) -> NameFault? {
 // What the dead say about the matter that's being faced, or that has just been settled.
 pub fn Saga.voices(self) -> List<Advice> {
   claim result.size <= 3
-  claim if @stage is :facing(matter) { result == counsel(@lineage, matter) }
-  claim if @stage is :facing(_) {
-    every ancestor in @lineage.ancestors {
-      any advice in result { advice.speaker == ancestor.number }
-    }
+
+  // Everyone who is remembered speaks of the matter at hand, from the likest thing in their life.
+  claim if matter_at_hand(@stage) is some(matter) {
+    result.size == @lineage.ancestors.size
+      and every i in 0..result.size { is_true_to(@lineage.ancestors[i], matter, result[i]) }
+  } else {
+    result.is_empty()
   }
+
+  // Settling a matter doesn't change a word of what was said about it.
+  claim if matter_at_hand(@stage) is some(matter) { result == counsel(@lineage, matter) }
 
   // Whatever the stage, nobody hears from the forgotten, or of a thing that never happened.
   claim every advice in result {
@@ -186,6 +207,14 @@ pub fn Saga.voices(self) -> List<Advice> {
     :facing(matter) => counsel(@lineage, matter)
     :settled(memory, _) => counsel(@lineage, memory.matter)
     else => []
+  }
+}
+
+spec fn matter_at_hand(stage: Stage) -> Matter? {
+  match stage {
+    :facing(matter) => matter
+    :settled(memory, _) => memory.matter
+    else => none
   }
 }
 

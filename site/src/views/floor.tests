@@ -41,6 +41,14 @@ test "advice from wet years misleads in dry ones" {
   ]
 }
 
+test "the graves say the same once the matter is settled" {
+  tab = open_as_dunu(:facing(:empty_basket))
+  said = tab.texts(css(".grave blockquote, .verdict"))
+  tab.click(css(".way-{each("open", "closed", "joined")}"))
+  expect tab.is_visible("Let the years pass")
+  expect said.size == 6 and tab.texts(css(".grave blockquote, .verdict")) == said
+}
+
 test "a life that is played on the page is the one that its ancestor tells" {
   tab = open_tab("/")
   tab.click("Climb down the ladder")
