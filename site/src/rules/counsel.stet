@@ -22,6 +22,12 @@ pub fn Echo.is_between(self, one: Matter, other: Matter) -> Bool {
 }
 
 pub fn likeness(one: Matter, other: Matter) -> Int {
+  claim result
+    == (if one.story.topic == other.story.topic { 3 } else { 0 })
+      + (if one.story.party == other.story.party { 2 } else { 0 })
+      + (if one.story.trouble == other.story.trouble { 2 } else { 0 })
+      + (if one == other { 1 } else { 0 })
+
   Echo.all.sum(echo => if echo.is_between(one, other) { echo.weight } else { 0 })
 }
 
@@ -33,6 +39,11 @@ pub data Advice { key speaker: Int, memory: Memory, stance: Stance }
 pub fn advise(ancestor: Life, matter: Matter) -> Advice? {
   claim (result is none) == ancestor.memories.is_empty()
   claim if result is some(advice) { is_true_to(ancestor, matter, advice) }
+
+  // Someone who faced this very matter never talks about another one.
+  claim if result is some(advice) and ancestor.memories.any(memory => memory.matter == matter) {
+    advice.memory.matter == matter
+  }
 
   memory = try ancestor.memories.max_by(memory => likeness(memory.matter, matter))
   Advice {
@@ -70,6 +81,10 @@ pub fn counsel(lineage: Lineage, matter: Matter) -> List<Advice> {
 // The town respects a house that heeds its dead. This is the standing that a way wins or loses,
 // by whether more of them urge it or warn against it.
 pub fn custom(voices: [Advice], way: Way) -> Int {
+  spec lead = voices.count(advice => advice.memory.way == way and advice.stance == :urges)
+    - voices.count(advice => advice.memory.way == way and advice.stance == :warns)
+  claim result == if lead > 0 { 1 } else if lead < 0 { -1 } else { 0 }
+
   urging = voices.count(advice => advice.memory.way == way and advice.stance == :urges)
   warning = voices.count(advice => advice.memory.way == way and advice.stance == :warns)
   (urging - warning).clamp(-1, 1)

@@ -1,7 +1,7 @@
 // The walls and obligations that one life leaves to all the later ones. Nothing here knows who is
 // remembered, so forgetting someone can't change what the house earns or owes.
 import json { Json }
-import ./stores { Entry, Store }
+import ./stores { Entry, Store, net }
 import ./times { Times }
 
 // A wall costs grain once and gives in every later life. An obligation is the other way round.
@@ -50,6 +50,10 @@ pub Bequest is Json
 
 // What hard times cost a generation, whatever it does.
 pub fn hardships(times: Times) -> List<Entry> {
+  claim every store: Store {
+    net(result, store) == if is_hard_on(times, store) { -2 } else { 0 }
+  }
+
   var entries = List<Entry>()
   if times.is_dry { entries.push(hardship("Thin harvests in dry years", :grain)) }
   if times.has_empty_paths { entries.push(hardship("No newcomers on the paths", :kin)) }
@@ -67,5 +71,25 @@ pub fn dues(bequests: [Bequest], times: Times) -> List<Entry> {
   claim result.size >= bequests.size
   claim every i in 0..bequests.size { result[i] == bequests[i].legacy.lasting_entry() }
 
+  // Each wall gives one and each obligation takes one. Nothing else is due but for hard times.
+  claim every store: Store {
+    net(result, store)
+      == how_many(bequests, :wall, store)
+        - how_many(bequests, :obligation, store)
+        - (if is_hard_on(times, store) { 2 } else { 0 })
+  }
+
   bequests.map(bequest => bequest.legacy.lasting_entry()) + hardships(times)
+}
+
+spec fn how_many(bequests: [Bequest], kind: Kind, store: Store) -> Int {
+  bequests.count(bequest => bequest.legacy.kind == kind and bequest.legacy.store == store)
+}
+
+spec fn is_hard_on(times: Times, store: Store) -> Bool {
+  match store {
+    :grain => times.is_dry
+    :kin => times.has_empty_paths
+    :standing => times.is_crowded
+  }
 }

@@ -7,7 +7,7 @@ import ./counsel { Advice, counsel, custom, is_true_to }
 import ./estate { Bequest, dues }
 import ./lineage { Lineage, Memory }
 import ./matter { Matter }
-import ./stores { Account, Entry, Stores, reckon }
+import ./stores { Account, Entry, Store, Stores, net, reckon }
 import ./story { Way }
 import ./times { Times }
 
@@ -127,6 +127,13 @@ pub fn Saga.play(edit self, move: Move, luck: Int) -> Bool {
     @stores == before.stores
   }
 
+  // A matter's account has just what the choice was said to bring.
+  claim if result and @stage is :settled(memory, account) {
+    every store: Store {
+      net(account.entries, store) == yield_of(memory, custom(before.voices(), memory.way), store)
+    }
+  }
+
   var rng = random.new(luck)
   match (copy @stage, move) {
     (:born(_), :begin(name)) if @name_fault(name) is none => @begin(name, edit rng)
@@ -170,6 +177,19 @@ spec fn comes_next(before: Saga, after: Saga) -> Bool {
     :dead(_) => after.stage is :born(some(_))
     :departed | :died_out(_) => false
   }
+}
+
+// Two are at stake, and custom is paid in standing. A wall costs two grain, and an oath pays three.
+spec fn yield_of(memory: Memory, regard: Int, store: Store) -> Int {
+  story = memory.matter.story
+  stake = if store != story.topic.stake { 0 } else if memory.went_well { 2 } else { -2 }
+  price = match story.choice(memory.way).leaves {
+    some(legacy) if legacy.kind == :wall and store == :grain => -2
+    some(legacy) if legacy.kind == :obligation and store == legacy.store => 3
+    else => 0
+  }
+
+  stake + price + (if store == :standing { regard } else { 0 })
 }
 
 pub type NameFault = blank | too_long | taken
@@ -242,6 +262,8 @@ fn Saga.settle(edit self, matter: Matter, way: Way) {
 }
 
 fn consequences(memory: Memory, regard: Int) -> List<Entry> {
+  claim every store: Store { net(result, store) == yield_of(memory, regard, store) }
+
   story = memory.matter.story
   (reason, amount) = if memory.went_well {
     ("It went well", stakes)

@@ -27,7 +27,14 @@ pub fn Stores.level(self, store: Store) -> Level {
 pub data Entry { reason: Text, store: Store, amount: Int }
 pub Entry is Json
 
+// What the entries come to for one store. Claims use this, so that a slip in `total` would show.
+pub spec fn net(entries: [Entry], store: Store) -> Int {
+  entries.sum(entry => if entry.store == store { entry.amount } else { 0 })
+}
+
 pub fn total(entries: [Entry], store: Store) -> Int {
+  claim result == net(entries, store)
+
   entries.sum(entry => if entry.store == store { entry.amount } else { 0 })
 }
 
@@ -44,9 +51,9 @@ pub fn Account.surplus(self, store: Store) -> Int {
 
 // Gains and losses are netted first, so their order doesn't matter.
 pub fn reckon(before: Stores, entries: List<Entry>) -> Account {
-  spec grain_due = before.grain + total(entries, :grain)
-  spec standing_due = before.standing + total(entries, :standing)
-  spec kin_due = before.kin + total(entries, :kin)
+  spec grain_due = before.grain + net(entries, :grain)
+  spec standing_due = before.standing + net(entries, :standing)
+  spec kin_due = before.kin + net(entries, :kin)
   claim result.entries == entries and result.before == before
   claim result.after.grain == min(max(grain_due, 0), most)
   claim result.after.standing == min(max(standing_due, 0), most)
