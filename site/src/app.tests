@@ -1,6 +1,6 @@
 import json
 import test_tabs { BrowserTab, css, open_tab }
-import ./fixtures { hardest, open_as_dunu, open_game, open_saved }
+import ./fixtures { as_dunu, hardest, open_as_dunu, open_game, open_saved }
 import ./rules/players { play_out, play_until }
 import ./rules/saga { Saga }
 import ./rules/stores { Stores }
@@ -145,7 +145,9 @@ test "a double click doesn't skip the outcome" {
 }
 
 test "nothing runs off the side of a phone" {
-  tab = open_as_dunu(each(:facing(:empty_basket), :dead(hardest), :departed))
+  tab = open_game(
+    each(as_dunu(:facing(:empty_basket)), as_dunu(:dead(hardest)), play_out(:seer, 0))
+  )
   tab.resize(360, 740)
   expect not tab.overflows_horizontally(css("html"))
 }

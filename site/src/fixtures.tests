@@ -1,13 +1,28 @@
 // A game that is written out by hand, so that what the page should show can be worked out by hand.
-import json
+import json { Json }
 import test_tabs { BrowserTab, open_tab }
 import ./rules/estate { Bequest }
 import ./rules/lineage { Life, Memory }
 import ./rules/matter { Matter }
-import ./rules/saga { Saga, Stage }
+import ./rules/saga { Saga, Stage, Tally }
 import ./rules/stores { Stores }
 import ./rules/story { Way }
 import ./rules/times { Times }
+
+// A game as it's saved, but with no rules, so that a test can write anything in it.
+pub data Draft {
+  lineage: DraftLineage,
+  bequests: List<Bequest>,
+  stores: Stores,
+  stage: Stage,
+  tally: Tally,
+}
+
+pub data DraftLineage { living: Life, ancestors: List<Life> }
+
+pub Draft is Json
+
+pub fn Draft.read(self) -> Saga? { json.try_decode<Saga>(json.encode(self)) }
 
 fn lived(number: Int, name: Str, times: Times, choices: [(Matter, Way)]) -> Life {
   memories =
@@ -34,7 +49,8 @@ fn ancestors() -> List<Life> {
 }
 
 // Dunu is the fourth life, and the floor is full. Ama left an obligation, and Besh a wall.
-pub fn open_as_dunu(stage: Stage, stores: Stores = Stores {}) -> BrowserTab {
+// Until Dunu dies, 9 matters of 13 have gone well.
+pub fn as_dunu(stage: Stage, stores: Stores = Stores {}) -> Saga {
   choices: List<(Matter, Way)> = [
     (:painter, :joined), (:hungry_herders, :closed), (:runaway_bride, :open), (:low_field, :joined),
   ]
@@ -43,16 +59,20 @@ pub fn open_as_dunu(stage: Stage, stores: Stores = Stores {}) -> BrowserTab {
     Bequest { legacy: :brick_debt, maker: 1 },
     Bequest { legacy: :drying_wall, maker: 2 },
   ]
-  open_saved(
-    json.fill(
-      `{"lineage": {"living": ?, "ancestors": ?}, "bequests": ?, "stores": ?, "stage": ?}`,
-      living,
-      ancestors(),
-      bequests,
-      stores,
-      stage,
-    )
-  )
+  memories = ancestors().flat_map(ancestor => ancestor.memories) + living.memories
+  tally = Tally {
+    settled: memories.size,
+    went_well: memories.count(memory => memory.went_well),
+    heeded: 4,
+    misled: 2,
+  }
+
+  lineage = DraftLineage { living, ancestors: ancestors() }
+  Draft { lineage, bequests, stores, stage, tally }.read() else panic("no play could reach this")
+}
+
+pub fn open_as_dunu(stage: Stage, stores: Stores = Stores {}) -> BrowserTab {
+  open_game(as_dunu(stage, stores: stores))
 }
 
 pub fn open_game(saga: Saga) -> BrowserTab { open_saved(json.encode(saga)) }

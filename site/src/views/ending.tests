@@ -24,12 +24,12 @@ test "the tally counts advice that was heeded and went badly" {
   expect tab.texts(css(".entries li"))
     == ["It went badly −2 kin", "You defied the dead −1 standing"]
   tab.click("Let the years pass")
-  expect tab.texts(css(".tally dd")) == ["0 of 1", "0", "0"]
+  expect tab.texts(css(".tally dd")) == ["9 of 14", "4", "2"]
 
   misled = open_as_dunu(:facing(:empty_basket), stores: Stores { grain: 0, kin: 1 })
   misled.click(css(".way-open"))
   misled.click("Let the years pass")
-  expect misled.texts(css(".tally dd")) == ["0 of 1", "1", "1"]
+  expect misled.texts(css(".tally dd")) == ["9 of 14", "5", "3"]
 }
 
 // Reads the matter and the times from the page, and makes a choice that goes well in them.
@@ -73,7 +73,7 @@ test "a choice that nobody spoke of isn't counted as heeded" {
   expect tab.count(css(".way-joined .whisper")) == 0
   tab.click(css(".way-joined"))
   tab.click("Let the years pass")
-  expect tab.texts(css(".tally dd")) == ["0 of 1", "0", "0"]
+  expect tab.texts(css(".tally dd")) == ["9 of 14", "4", "2"]
 }
 
 test "the dig counts a wall that was built in the last life" {
