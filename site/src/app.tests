@@ -125,6 +125,12 @@ test "a saved game that can't be read is explained, and a new one can be played"
   expect tab.texts(css("#telling")) == ["The first wall"]
 }
 
+test "a saved game that no play could reach is treated as one that can't be read" {
+  tab = open_saved(json.encode(Saga()).replace(`{"born":null}`, `"departed"`))
+  expect tab.is_visible("Your saved game couldn't be read, so this is a new one.")
+  expect tab.texts(css("#telling")) == ["A town with no streets"]
+}
+
 test "the game goes on when the browser won't save it" {
   tab = open_tab("/")
   tab.click("Climb down the ladder")

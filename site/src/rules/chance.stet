@@ -13,8 +13,12 @@ const names: List<Text> = [
 
 // Every life meets all three topics before it meets any of them again.
 pub fn next_matter(lineage: Lineage, bequests: [Bequest], edit rng: Rng) -> Matter {
+  proved require if is_founding(lineage) { bequests.is_empty() }
+  claim is_open(result, lineage.living, bequests)
+  claim if is_founding(lineage) { result == :first_wall }
+
   living = lineage.living
-  if living.number == 1 and living.memories.is_empty() { return :first_wall }
+  if is_founding(lineage) { return :first_wall }
 
   topics = topics_due(living)
   possible = Matter.all.filter(
@@ -24,6 +28,16 @@ pub fn next_matter(lineage: Lineage, bequests: [Bequest], edit rng: Rng) -> Matt
   )
   picked = rng.weighted(possible.map(matter => freshness(lineage, matter)))
   possible[picked else panic("each topic has matters that leave nothing behind")]
+}
+
+// Nobody meets a matter twice, or one that has already left a wall or an obligation.
+pub spec fn is_open(matter: Matter, life: Life, bequests: [Bequest]) -> Bool {
+  (every memory in life.memories { memory.matter != matter })
+    and (every bequest in bequests { not matter.can_leave(bequest.legacy) })
+}
+
+pub fn is_founding(lineage: Lineage) -> Bool {
+  lineage.living.number == 1 and lineage.living.memories.is_empty()
 }
 
 fn topics_due(life: Life) -> List<Topic> {
@@ -37,6 +51,8 @@ fn has_met(life: Life, matter: Matter) -> Bool {
 
 // A matter that has led to a wall or an obligation is settled for good.
 fn is_over(matter: Matter, bequests: [Bequest]) -> Bool {
+  claim result == any bequest in bequests { matter.can_leave(bequest.legacy) }
+
   bequests.any(bequest => matter.legacies().has(bequest.legacy))
 }
 
@@ -52,13 +68,25 @@ fn freshness(lineage: Lineage, matter: Matter) -> F64 {
 // The second life has the founder's times, so that the first advice is worth trusting. After that
 // one tide turns with each life, though never the one that turned last.
 pub fn coming_times(lineage: Lineage, edit rng: Rng) -> Times {
+  claim can_follow(lineage.living, result)
+
   now = lineage.living.times
   parent = lineage.ancestors.last() else return now
   steady = Tide.all.filter(tide => parent.times.sign(tide) == now.sign(tide))
   now.turned(rng.choice(steady) else panic("only one tide turns at a time"))
 }
 
+// Whether the heir of this life could have these times.
+pub spec fn can_follow(life: Life, times: Times) -> Bool {
+  turns = (if life.times.is_dry != times.is_dry { 1 } else { 0 })
+    + (if life.times.is_crowded != times.is_crowded { 1 } else { 0 })
+    + (if life.times.has_empty_paths != times.has_empty_paths { 1 } else { 0 })
+  turns == if life.number == 1 { 0 } else { 1 }
+}
+
 pub fn heir_name(lineage: Lineage, edit rng: Rng) -> Text {
+  claim 1 <= result.char_count() <= 12
+
   unused = names.filter(name => name != lineage.living.name and not lineage.remembers_name(name))
   rng.choice(unused) else panic("there are more than four names")
 }

@@ -69,6 +69,7 @@ fn hardship(reason: Str, store: Store) -> Entry { Entry { reason, store, amount:
 // Everything that falls due when a new life begins.
 pub fn dues(bequests: [Bequest], times: Times) -> List<Entry> {
   claim result.size >= bequests.size
+  claim every entry in result { -2 <= entry.amount <= 1 }
   claim every i in 0..bequests.size { result[i] == bequests[i].legacy.lasting_entry() }
 
   // Each wall gives one and each obligation takes one. Nothing else is due but for hard times.

@@ -2,6 +2,7 @@
 // so there is nowhere that a forgotten ancestor's advice could come from.
 import json { Json }
 import unicode
+import ./estate { Legacy }
 import ./matter { Matter }
 import ./story { Way }
 import ./times { Times }
@@ -17,6 +18,9 @@ pub fn Memory.telling(self) -> Text {
   outcome = if @went_well { choice.well } else { choice.badly }
   "When {@matter.story.recalled}, I {choice.deed}. {outcome}"
 }
+
+// The wall or the obligation that came of it.
+pub fn Memory.legacy(self) -> Legacy? { @matter.story.choice(@way).leaves }
 
 // Lives are numbered from 1, in the order in which they're played.
 pub data Life { key number: Int, name: Text, times: Times, memories: List<Memory> = [] }

@@ -37,7 +37,13 @@ pub fn Matter.goes_well(self, way: Way, times: Times) -> Bool {
 
 // The walls and obligations that could come of it.
 pub fn Matter.legacies(self) -> List<Legacy> {
+  claim every legacy: Legacy { result.has(legacy) == @can_leave(legacy) }
+
   Way.all.filter_map(way => @story.choice(way).leaves)
+}
+
+pub spec fn Matter.can_leave(self, legacy: Legacy) -> Bool {
+  @story.open.leaves == legacy or @story.closed.leaves == legacy or @story.joined.leaves == legacy
 }
 
 // No matter is a trap, and none is a gift.

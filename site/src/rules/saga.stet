@@ -7,6 +7,7 @@ import ./counsel { Advice, counsel, custom, is_true_to }
 import ./estate { Bequest, dues }
 import ./lineage { Lineage, Memory }
 import ./matter { Matter }
+import ./plausible { fits_life, fits_stores, rings_true }
 import ./stores { Account, Entry, Store, Stores, net, reckon }
 import ./story { Way }
 import ./times { Times }
@@ -51,12 +52,36 @@ pub type Saga {
   pub readonly stage: Stage = :born(none),
   pub readonly tally: Tally = Tally {},
 }
+  // Every move is proved to keep these, and a saved game that breaks one isn't read.
+  // The house leaves when its last life has been buried, and no sooner.
+  claim @lineage.living.number <= lives + 1
+  claim (@stage == :departed) == (@lineage.living.number == lives + 1)
   // Nobody dies without something to tell, so every ancestor has advice to give.
-  claim every ancestor in @lineage.ancestors { not ancestor.memories.is_empty() }
-  claim if @stage is :settled(..) | :dead(_) { not @lineage.living.memories.is_empty() }
-  // No life has more than its share of matters.
-  claim @lineage.living.memories.size <= matters_in_a_life
-  claim if @stage is :born(_) | :facing(_) { @lineage.living.memories.size < matters_in_a_life }
+  claim every ancestor in @lineage.ancestors { ancestor.memories.size == matters_in_a_life }
+  claim fits_life(@stage, @lineage.living)
+  claim fits_stores(@stage, @stores)
+  // The matter at hand is still to be settled.
+  claim if @stage is :facing(matter) { chance.is_open(matter, @lineage.living, @bequests) }
+  // The times turn as they should.
+  claim if @lineage.ancestors.last() is some(parent) {
+    chance.can_follow(parent, @lineage.living.times)
+  } else {
+    @lineage.living.times == Times {}
+  }
+  // Nothing is built or sworn twice, or by someone who is yet to be born.
+  claim every bequest in @bequests { 1 <= bequest.maker <= @lineage.living.number }
+  // allow(slow-guard): there are 14 legacies, so a longer list is refused by its 15th.
+  claim every later in 0..@bequests.size {
+    every earlier in 0..later { @bequests[earlier].legacy != @bequests[later].legacy }
+  }
+  // allow(slow-guard): the claims above have limited the memories and the bequests.
+  claim rings_true(@lineage.living, @bequests)
+    and every ancestor in @lineage.ancestors { rings_true(ancestor, @bequests) }
+  // The tally counts each matter once.
+  claim @tally.settled
+    == (@lineage.living.number - 1) * matters_in_a_life + @lineage.living.memories.size
+  claim 0 <= @tally.went_well <= @tally.settled - @tally.misled
+  claim 0 <= @tally.misled <= @tally.heeded <= @tally.settled
 
 pub Saga is Json
 
@@ -239,7 +264,7 @@ spec fn matter_at_hand(stage: Stage) -> Matter? {
 }
 
 fn Saga.begin(edit self, name: Str, edit rng: Rng) {
-  require @stage is :born(_)
+  require @stage is :born(_) and @name_fault(name) is none
 
   @lineage.rename(unicode.trim(name))
   @stage = :facing(chance.next_matter(@lineage, @bequests, edit rng))
@@ -282,6 +307,11 @@ fn consequences(memory: Memory, regard: Int) -> List<Entry> {
 }
 
 fn Tally.count(edit self, went_well: Bool, was_heeded: Bool) {
+  claim @settled == old @settled + 1
+  claim @went_well == old @went_well + (if went_well { 1 } else { 0 })
+  claim @heeded == old @heeded + (if was_heeded { 1 } else { 0 })
+  claim @misled == old @misled + (if was_heeded and not went_well { 1 } else { 0 })
+
   @settled += 1
   if went_well { @went_well += 1 }
   if was_heeded { @heeded += 1 }
@@ -298,7 +328,7 @@ fn Saga.stage_after(self, account: Account, edit rng: Rng) -> Stage {
 }
 
 fn Saga.bury(edit self, forgotten: Int?, coming: Times, edit rng: Rng) {
-  require @stage is :dead(_) and @lineage.can_bury(forgotten)
+  require @stage == :dead(coming) and @lineage.can_bury(forgotten)
 
   @lineage.bury(forgotten, chance.heir_name(@lineage, edit rng), coming)
   if @lineage.living.number > lives {

@@ -49,6 +49,18 @@ pub fn Account.surplus(self, store: Store) -> Int {
   max(@before.level(store) + total(@entries, store) - paid_in_kin - most, 0)
 }
 
+// The account ends where its entries lead, and none of them is more than a house can hold.
+pub spec fn Account.adds_up(self) -> Bool {
+  grain_due = @before.grain + net(@entries, :grain)
+  standing_due = @before.standing + net(@entries, :standing)
+  kin_due = @before.kin + net(@entries, :kin) - @shortfall
+  (every entry in @entries { -most <= entry.amount <= most })
+    and @shortfall == max(-grain_due, 0) + max(-standing_due, 0)
+    and @after.grain == min(max(grain_due, 0), most)
+    and @after.standing == min(max(standing_due, 0), most)
+    and @after.kin == min(max(kin_due, 0), most)
+}
+
 // Gains and losses are netted first, so their order doesn't matter.
 pub fn reckon(before: Stores, entries: List<Entry>) -> Account {
   spec grain_due = before.grain + net(entries, :grain)
