@@ -3,6 +3,7 @@ import random { Rng }
 import ./estate { Bequest }
 import ./lineage { Life, Lineage }
 import ./matter { Matter }
+import ./saga { longest_name, matters_in_a_life }
 import ./story { Topic }
 import ./times { Tide, Times }
 
@@ -14,8 +15,14 @@ const names: List<Text> = [
 // Every life meets all three topics before it meets any of them again.
 pub fn next_matter(lineage: Lineage, bequests: [Bequest], edit rng: Rng) -> Matter {
   proved require if is_founding(lineage) { bequests.is_empty() }
+  proved require lineage.living.memories.size < matters_in_a_life
+  claim never panics
   claim is_open(result, lineage.living, bequests)
   claim if is_founding(lineage) { result == :first_wall }
+
+  claim if any topic: Topic { not has_met_topic(lineage.living, topic) } {
+    not has_met_topic(lineage.living, result.story.topic)
+  }
 
   living = lineage.living
   if is_founding(lineage) { return :first_wall }
@@ -26,8 +33,29 @@ pub fn next_matter(lineage: Lineage, bequests: [Bequest], edit rng: Rng) -> Matt
       and not has_met(living, matter)
       and not is_over(matter, bequests)
   )
-  picked = rng.weighted(possible.map(matter => freshness(lineage, matter)))
-  possible[picked else panic("each topic has matters that leave nothing behind")]
+
+  // However much has been built, each topic has a matter that leaves nothing behind. A life that
+  // has met all three topics has met just one matter of each, and grain has a second such matter.
+  prove possible.has(:empty_basket)
+    or possible.has(:low_field)
+    or possible.has(:shell_trader)
+    or possible.has(:newcomers)
+
+  draw(lineage, possible, edit rng)
+}
+
+// Draws lots, of which a fresher matter has more.
+fn draw(lineage: Lineage, possible: [Matter], edit rng: Rng) -> Matter {
+  proved require 1 <= possible.size <= Matter.all.size
+  claim never panics
+  claim possible.has(result)
+
+  lots = possible.flat_map(matter => List.filled(freshness(lineage, matter), matter))
+  rng.choice(lots) else panic("each matter has at least one lot")
+}
+
+spec fn has_met_topic(life: Life, topic: Topic) -> Bool {
+  any memory in life.memories { memory.matter.story.topic == topic }
 }
 
 // Nobody meets a matter twice, or one that has already left a wall or an obligation.
@@ -57,18 +85,31 @@ fn is_over(matter: Matter, bequests: [Bequest]) -> Bool {
 }
 
 // History repeats itself now and then, but seldom three times running.
-fn freshness(lineage: Lineage, matter: Matter) -> F64 {
+fn freshness(lineage: Lineage, matter: Matter) -> Size {
+  claim 1 <= result <= 50
+
   match lineage.ancestors.count(ancestor => has_met(ancestor, matter)) {
-    0 => 1.0
-    1 => 0.4
-    else => 0.02
+    0 => 50
+    1 => 20
+    else => 1
   }
 }
 
 // The second life has the founder's times, so that the first advice is worth trusting. After that
 // one tide turns with each life, though never the one that turned last.
 pub fn coming_times(lineage: Lineage, edit rng: Rng) -> Times {
+  proved require if lineage.ancestors.last() is some(parent) {
+    can_follow(parent, lineage.living.times)
+  }
+
+  claim never panics
   claim can_follow(lineage.living, result)
+  claim if lineage.ancestors.last() is some(parent) {
+    every tide: Tide {
+      parent.times.sign(tide) == lineage.living.times.sign(tide)
+        or result.sign(tide) == lineage.living.times.sign(tide)
+    }
+  }
 
   now = lineage.living.times
   parent = lineage.ancestors.last() else return now
@@ -85,7 +126,7 @@ pub spec fn can_follow(life: Life, times: Times) -> Bool {
 }
 
 pub fn heir_name(lineage: Lineage, edit rng: Rng) -> Text {
-  claim 1 <= result.char_count() <= 12
+  claim 1 <= result.char_count() <= longest_name
 
   unused = names.filter(name => name != lineage.living.name and not lineage.remembers_name(name))
   rng.choice(unused) else panic("there are more than four names")

@@ -27,6 +27,27 @@ test "a life has all three topics and no repeats, even when everything has been 
   expect Set.of(met[..3].map(matter => matter.story.topic)).size == 3
 }
 
+test "a matter is drawn less often for each ancestor who met it" {
+  var rng = random.new(0), lineage = Lineage("Ama")
+  lives: List<List<Matter>> = [[:smoke, :painter], [:smoke]]
+  for met in lives {
+    for matter in met {
+      lineage.record(Memory { matter, way: :open, went_well: true })
+    }
+
+    lineage.bury(none, "Heir", Times {})
+  }
+
+  // The odds are 50 to 20 to 1, so about 5,000, 2,000 and 100.
+  var drawn = List<Matter>()
+  for _ in 0..7100 {
+    drawn.push(draw(lineage, [:newcomers, :painter, :smoke], edit rng))
+  }
+
+  expect 1850 <= drawn.count(matter => matter == :painter) <= 2150
+  expect 60 <= drawn.count(matter => matter == :smoke) <= 140
+}
+
 test "the times hold for the second life" (seed: Int) {
   var rng = random.new(seed)
   expect coming_times(Lineage("Ama"), edit rng) == Times {}
