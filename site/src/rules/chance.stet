@@ -1,5 +1,6 @@
 // All that's left to chance: which matter comes next, which tide turns, and what a child is called.
 import random { Rng }
+import unicode
 import ./estate { Bequest }
 import ./lineage { Life, Lineage }
 import ./matter { Matter }
@@ -11,6 +12,9 @@ const names: List<Text> = [
   "Besh", "Kira", "Dunu", "Eshi", "Tamu", "Ilka", "Oren", "Nuala", "Sef", "Maru", "Yeva", "Hadi",
   "Luma", "Teshe", "Orsa", "Pell", "Wenna", "Zuri", "Anik", "Ruhe", "Isko", "Temmi", "Shan", "Uda",
 ]
+
+// Each name, with the key by which names are compared.
+const keyed_names: List<(Text, Text)> = names.map(name => (name, unicode.name_key(name)))
 
 // Every life meets all three topics before it meets any of them again.
 pub fn next_matter(lineage: Lineage, bequests: [Bequest], edit rng: Rng) -> Matter {
@@ -126,8 +130,12 @@ pub spec fn can_follow(life: Life, times: Times) -> Bool {
 }
 
 pub fn heir_name(lineage: Lineage, edit rng: Rng) -> Text {
+  claim never panics
   claim 1 <= result.char_count() <= longest_name
 
-  unused = names.filter(name => name != lineage.living.name and not lineage.remembers_name(name))
-  rng.choice(unused) else panic("there are more than four names")
+  taken = (lineage.ancestors + [lineage.living]).map(life => unicode.name_key(life.name))
+  unused = keyed_names.filter(((_, key)) => not taken.has(key))
+  proof if unused.is_empty() { pigeonhole(keyed_names[..5], it => it.1, taken) }
+  (name, _) = rng.choice(unused) else panic("there are more than four names")
+  name
 }

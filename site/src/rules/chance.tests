@@ -67,3 +67,11 @@ test "an heir isn't named for anyone who will be under the floor" (seed: Int) {
   lineage.bury(none, "Kira", Times {})
   expect not ["Besh", "Kira"].has(heir_name(lineage, edit rng))
 }
+
+test "an heir isn't offered the name of the one who just died, however it was typed" {
+  lineage = Lineage(each("besh", "KIRA"))
+  for seed in 0..200 {
+    var rng = random.new(seed)
+    expect heir_name(lineage, edit rng).lower_ascii() != lineage.living.name.lower_ascii()
+  }
+}

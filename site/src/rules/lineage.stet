@@ -84,7 +84,7 @@ pub fn Lineage.can_bury(self, forgotten: Int?) -> Bool {
 
 // Makes an ancestor of the one who was living, and begins the next life.
 pub fn Lineage.bury(edit self, forgotten: Int?, heir: Str, times: Times) {
-  require @can_bury(forgotten)
+  require @can_bury(forgotten) and @living.number < Int.max_value()
   claim @living == Life { number: old @living.number + 1, name: heir, times }
   claim @ancestors.last() == old @living
   claim every ancestor in old @ancestors {

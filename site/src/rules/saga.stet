@@ -90,6 +90,7 @@ pub fn Saga.new() -> Saga { Saga { lineage: Lineage("Ama") } }
 // Returns false if the move can't be made now. `luck` seeds whatever is left to chance.
 pub fn Saga.play(edit self, move: Move, luck: Int) -> Bool {
   spec before = old self
+  claim never panics
   claim result == is_allowed(before, move)
   claim if result { comes_next(before, self) } else { self == before }
 

@@ -33,7 +33,10 @@ pub spec fn net(entries: [Entry], store: Store) -> Int {
 }
 
 pub fn total(entries: [Entry], store: Store) -> Int {
+  require every entry in entries { -most <= entry.amount <= most }
+  claim never panics
   claim result == net(entries, store)
+  claim -most * entries.size <= result <= most * entries.size
 
   entries.sum(entry => if entry.store == store { entry.amount } else { 0 })
 }
@@ -63,6 +66,8 @@ pub spec fn Account.adds_up(self) -> Bool {
 
 // Gains and losses are netted first, so their order doesn't matter.
 pub fn reckon(before: Stores, entries: List<Entry>) -> Account {
+  require every entry in entries { -most <= entry.amount <= most }
+  claim never panics
   spec grain_due = before.grain + net(entries, :grain)
   spec standing_due = before.standing + net(entries, :standing)
   spec kin_due = before.kin + net(entries, :kin)
