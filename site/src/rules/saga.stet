@@ -32,7 +32,7 @@ pub Stage is Json
 pub fn Stage.is_over(self) -> Bool { self is :departed | :died_out(_) }
 
 // The gains and losses that led to this stage, if it lists any.
-pub fn Stage.account(self) -> Account? {
+spec fn Stage.account(self) -> Account? {
   match self {
     :born(account) => account
     :settled(_, account) | :died_out(account) => account
@@ -160,6 +160,13 @@ pub fn Saga.play(edit self, move: Move, luck: Int) -> Bool {
     }
   }
 
+  // The tally that's shown at the end counts what really happened.
+  claim if result and @stage is :settled(memory, _) {
+    counts(before.tally, @tally, memory.went_well, custom(before.voices(), memory.way) > 0)
+  } else {
+    @tally == before.tally
+  }
+
   var rng = random.new(luck)
   match (copy @stage, move) {
     (:born(_), :begin(name)) if @name_fault(name) is none => @begin(name, edit rng)
@@ -216,6 +223,13 @@ spec fn yield_of(memory: Memory, regard: Int, store: Store) -> Int {
   }
 
   stake + price + (if store == :standing { regard } else { 0 })
+}
+
+spec fn counts(before: Tally, after: Tally, went_well: Bool, was_heeded: Bool) -> Bool {
+  after.settled == before.settled + 1
+    and after.went_well == before.went_well + (if went_well { 1 } else { 0 })
+    and after.heeded == before.heeded + (if was_heeded { 1 } else { 0 })
+    and after.misled == before.misled + (if was_heeded and not went_well { 1 } else { 0 })
 }
 
 pub type NameFault = blank | too_long | taken
@@ -308,10 +322,7 @@ fn consequences(memory: Memory, regard: Int) -> List<Entry> {
 }
 
 fn Tally.count(edit self, went_well: Bool, was_heeded: Bool) {
-  claim @settled == old @settled + 1
-  claim @went_well == old @went_well + (if went_well { 1 } else { 0 })
-  claim @heeded == old @heeded + (if was_heeded { 1 } else { 0 })
-  claim @misled == old @misled + (if was_heeded and not went_well { 1 } else { 0 })
+  claim counts(old self, self, went_well, was_heeded)
 
   @settled += 1
   if went_well { @went_well += 1 }
