@@ -82,6 +82,13 @@ pub type Saga {
     == (@lineage.living.number - 1) * matters_in_a_life + @lineage.living.memories.size
   claim 0 <= @tally.went_well <= @tally.settled - @tally.misled
   claim 0 <= @tally.misled <= @tally.heeded <= @tally.settled
+  // No method, even one that's added later, takes down a wall or brings back the forgotten.
+  claim every pub method {
+    (every bequest in old @bequests { @bequests.has(bequest) })
+      and (every number: Int {
+        if (old @lineage).has_forgotten(number) { @lineage.has_forgotten(number) }
+      })
+  }
 
 pub Saga is Json
 
