@@ -135,6 +135,8 @@ pub fn heir_name(lineage: Lineage, edit rng: Rng) -> Text {
 
   taken = (lineage.ancestors + [lineage.living]).map(life => unicode.name_key(life.name))
   unused = keyed_names.filter(((_, key)) => not taken.has(key))
+
+  // At most four names are taken, so one of the first five is free.
   proof if unused.is_empty() { pigeonhole(keyed_names[..5], it => it.1, taken) }
   (name, _) = rng.choice(unused) else panic("there are more than four names")
   name
