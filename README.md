@@ -18,30 +18,46 @@ From the fourth death on, each burial rebuilds the house, and you choose which o
 
 ## The rules that it keeps
 
-These are proved, for any moves in any order:
+### Proved
 
-- **An ancestor cites only the life that you played.** A memory is made only by settling the matter at hand, and records the way that you chose and how it went. A burial keeps those memories unchanged, and advice is always one of the speaker's own.
-- **They urge what went well, and warn against what went badly.** The memory that they pick is one with the highest likeness to the present matter. The scoring of likeness, by topic, people and kind of trouble, is only tested.
-- **No more than three ever speak,** and everyone who is remembered speaks on every matter. Nobody is forgotten while there's room, and a fourth burial has to forget one.
+These hold for any moves in any order, and any luck:
+
+- **An ancestor cites only the life that you played.** A memory is made only by settling the matter at hand, and records the way that you chose and how it went. A life keeps its name and its times from its first matter to its grave, a burial changes nothing in it, and advice is always one of the speaker's own memories.
+- **They urge what went well, and warn against what went badly.** The memory that they pick is one of the most like the present matter, counting 3 for the topic, 2 for the people, 2 for the kind of trouble and 1 for the very same matter. They say the same once it's settled.
+- **No more than three ever speak,** and everyone who is remembered speaks once on every matter. Nobody is forgotten while there's room, and a fourth burial has to forget one.
 - **A forgotten ancestor's advice is gone.** Only the one you choose is forgotten, and they never speak or come back.
-- **Their walls and obligations remain.** None is ever removed, and all of them are counted as each new life begins.
+- **Their walls and obligations remain.** None is ever removed, or made twice. As each new life begins, every wall gives 1, every obligation takes 1, and each kind of hard time takes 2.
+- **The stores change only by the account that's listed,** between 0 and 12, with any shortfall taken from kin. A matter's account comes to its stake, the standing for heeding or defying the dead, and the price of any wall or oath. The departure changes no store, and the tally at the end counts what happened.
+- **A life has four matters, and the house leaves after the eighth life.** It ends sooner just when no kin are left.
+- **The heir gets the times that the funeral foretold.** They're the founder's for the second life. After that one tide turns, and never the one that turned last.
+- **There's always a matter to deal.** A life meets all three topics before it repeats one, and never meets a matter twice, or one that has already left a wall or an obligation.
 - **Every matter has a choice that goes well and one that goes badly,** whatever the times.
-- **The stores follow the listed gains and losses,** between 0 and 12, with any shortfall taken from kin. Which gains and losses a choice brings is only tested.
+- **No move panics,** and a move is refused only if it's out of turn, has a faulty name, or forgets someone who can't be forgotten.
+- **The page forgets an ancestor, or abandons a house, only after a yes** in its dialog. Only the three functions in game.stet save anything. This rests on Stet's experimental model of a page.
 
-These are only tested:
+The proofs stop at the values that the page is given to draw, and no claim says what it draws. They take the stories and the tables as written, including which times each choice needs. Looking that up (`Matter.goes_well`) and judging a name (`Saga.name_fault`) are shared by the claims and the code, so those two are only tested.
+
+### Checked as a saved game is read
+
+A save is treated as unreadable unless its parts agree with each other: the stage with the life's number and memories, each memory with its times, the walls and oaths with the choices of those who are remembered, the stores with the account on show, and the tally with the number of matters. Every move is proved to keep these, so a game that was really played passes. If you change what a story's choice needs or leaves, older saves may not.
+
+That isn't a replay, since nothing is kept of the forgotten. An edit that agrees with the rest still gets through, such as other stores between matters, other memories that suit the times, two ancestors with one name, or another wall from a forgotten life.
+
+### Only tested
 
 - All that the page shows: the words of the advice, the figures, the picture and the layers of the mound. Page tests read these back, play all eight lives, and try double clicks, reloads, a second tab, full storage and a damaged save.
+- That a move, or "Found another house", in a tab that has missed another tab's save changes nothing, and brings that tab up to date. A browser has no lock on its storage, so one of two saves within a few milliseconds may still be lost.
 - That a forgotten name and its memories are gone from the page and from the saved text.
-- The dealing of matters, the turning of the times and the rules for names.
+- The odds of each matter, which of two equally like memories is recalled, and the rules for names.
 - The balance. In 100 simulated games each, a player who weighs advice against the times lasts in at least 70, and one who simply obeys it in at most 45.
 
-Nothing checks that each story's prose suits the times that it depends on. A saved game that's edited by hand is refused if it has a fourth ancestor, but it can invent memories.
+Nothing checks that each story's prose suits the times that it depends on.
 
 ## The code
 
 | In site/src | |
 |-|-|
-| rules/ | The game, with no vars or views. Start at saga.stet, then lineage.stet and counsel.stet |
+| rules/ | The game, with no vars or views. Start at saga.stet, then lineage.stet and counsel.stet. plausible.stet has what a saved game is checked for |
 | stories/ | The words of the 21 matters |
 | game.stet | The saved game, which is the page's only shared state |
 | views/, pictures/ | The HTML and the SVG |
