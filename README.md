@@ -33,7 +33,7 @@ These hold for any moves in any order, and any luck:
 - **There's always a matter to deal.** A life meets all three topics before it repeats one, and never meets a matter twice, or one that has already left a wall or an obligation.
 - **Every matter has a choice that goes well and one that goes badly,** whatever the times.
 - **No move panics,** and a move is refused only if it's out of turn, has a faulty name, or forgets someone who can't be forgotten.
-- **The page forgets an ancestor, or abandons a house, only after a yes** in its dialog. Only the three functions in game.stet save anything. This rests on Stet's experimental model of a page.
+- **The page forgets an ancestor, or abandons a house, only after a yes** in its dialog. Only the three functions in game.stet write the saved game. This rests on Stet's experimental model of a page.
 
 The proofs stop at the values that the page is given to draw, and no claim says what it draws. They take the stories and the tables as written, including which times each choice needs. Looking that up (`Matter.goes_well`) and judging a name (`Saga.name_fault`) are shared by the claims and the code, so those two are only tested.
 

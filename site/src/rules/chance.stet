@@ -23,10 +23,7 @@ pub fn next_matter(lineage: Lineage, bequests: [Bequest], edit rng: Rng) -> Matt
   claim never panics
   claim is_open(result, lineage.living, bequests)
   claim if is_founding(lineage) { result == :first_wall }
-
-  claim if any topic: Topic { not has_met_topic(lineage.living, topic) } {
-    not has_met_topic(lineage.living, result.story.topic)
-  }
+  claim is_due(result.story.topic, lineage.living)
 
   living = lineage.living
   if is_founding(lineage) { return :first_wall }
@@ -56,6 +53,10 @@ fn draw(lineage: Lineage, possible: [Matter], edit rng: Rng) -> Matter {
 
   lots = possible.flat_map(matter => List.filled(freshness(lineage, matter), matter))
   rng.choice(lots) else panic("each matter has at least one lot")
+}
+
+pub spec fn is_due(topic: Topic, life: Life) -> Bool {
+  not has_met_topic(life, topic) or every other: Topic { has_met_topic(life, other) }
 }
 
 spec fn has_met_topic(life: Life, topic: Topic) -> Bool {
@@ -108,12 +109,7 @@ pub fn coming_times(lineage: Lineage, edit rng: Rng) -> Times {
 
   claim never panics
   claim can_follow(lineage.living, result)
-  claim if lineage.ancestors.last() is some(parent) {
-    every tide: Tide {
-      parent.times.sign(tide) == lineage.living.times.sign(tide)
-        or result.sign(tide) == lineage.living.times.sign(tide)
-    }
-  }
+  claim turns_nothing_back(lineage, result)
 
   now = lineage.living.times
   parent = lineage.ancestors.last() else return now
@@ -127,6 +123,14 @@ pub spec fn can_follow(life: Life, times: Times) -> Bool {
     + (if life.times.is_crowded != times.is_crowded { 1 } else { 0 })
     + (if life.times.has_empty_paths != times.has_empty_paths { 1 } else { 0 })
   turns == if life.number == 1 { 0 } else { 1 }
+}
+
+pub spec fn turns_nothing_back(lineage: Lineage, coming: Times) -> Bool {
+  now = lineage.living.times
+  parent = lineage.ancestors.last() else return true
+  every tide: Tide {
+    parent.times.sign(tide) == now.sign(tide) or coming.sign(tide) == now.sign(tide)
+  }
 }
 
 pub fn heir_name(lineage: Lineage, edit rng: Rng) -> Text {

@@ -115,6 +115,16 @@ pub fn Saga.play(edit self, move: Move, luck: Int) -> Bool {
     else => @lineage.living.name == life.name
   }
 
+  // What's left to chance keeps to the rules for dealing matters and for turning tides.
+  claim if result and @stage is :facing(matter) {
+    chance.is_due(matter.story.topic, @lineage.living)
+  }
+
+  claim if result and @stage is :dead(coming) { chance.turns_nothing_back(@lineage, coming) }
+
+  // Settling a matter doesn't change a word of what was said about it.
+  claim if move is :settle(_) { @voices() == before.voices() }
+
   // A memory is only ever made by settling the matter at hand, and says truly how that went.
   claim @lineage.living.memories == match (before.stage, move) {
     (:facing(matter), :settle(way)) =>
@@ -260,7 +270,6 @@ pub fn Saga.voices(self) -> List<Advice> {
     result.is_empty()
   }
 
-  // Settling a matter doesn't change a word of what was said about it.
   claim if matter_at_hand(@stage) is some(matter) { result == counsel(@lineage, matter) }
 
   // Whatever the stage, nobody hears from the forgotten, or of a thing that never happened.
