@@ -90,6 +90,30 @@ test "an ending that's left open doesn't wipe out a house that was founded since
   expect tab.texts(css(".almanac .kicker")) == ["Life 2 of 8"]
 }
 
+test "an ending that's left open doesn't wipe out a later one" {
+  tab = open_game(play_out(:fool, 0))
+  newer = play_out(:seer, 0)
+  save_unheard(tab, newer)
+  tab.click("Found another house")
+  expect tab.stored(:local, "saga") == json.encode(newer)
+  expect tab.texts(css(".telling .kicker")) == ["The house has lasted"]
+}
+
+test "starting over in a tab that has fallen behind doesn't abandon a house that it never showed" {
+  tab = open_tab("/")
+  newer = facing_after(25)
+  save_unheard(tab, newer)
+  tab.click("Start over")
+  tab.click("Abandon it")
+  expect tab.stored(:local, "saga") == json.encode(newer)
+  expect tab.texts(css(".almanac .kicker")) == ["Life 7 of 8"]
+
+  // Now that it has shown the house, it can abandon it.
+  tab.click("Start over")
+  tab.click("Abandon it")
+  expect tab.stored(:local, "saga") == json.encode(Saga())
+}
+
 test "each move puts the focus on what happened next" {
   tab = open_tab("/")
   tab.click("Climb down the ladder")
