@@ -114,6 +114,51 @@ test "starting over in a tab that has fallen behind doesn't abandon a house that
   expect tab.stored(:local, "saga") == json.encode(Saga())
 }
 
+// One game for each screen that has buttons of its own.
+fn every_screen() -> List<Saga> {
+  [
+    Saga(),
+    facing_after(5),
+    play_until(:seer, 0, saga => saga.stage is :settled(..)),
+    at_death_of(1),
+    at_death_of(4),
+    play_out(:seer, 0),
+    play_out(:fool, 0),
+  ]
+}
+
+fn buttons_of(tab: BrowserTab) -> List<Text> {
+  tab.screen().split('[').list()[1..].map(rest => copy rest.cut(']').0)
+}
+
+test "no button changes a game that its tab wasn't showing when it was pressed" {
+  set_time_limit(120s)
+  screens = every_screen()
+  shown = screens[each(0..screens.size)]
+  tab = open_game(shown)
+  buttons = buttons_of(tab)
+  expect buttons.size >= 3
+  for button in buttons {
+    for newer in screens.filter(saga => saga != shown) {
+      tab.store(:local, "saga", json.encode(shown))
+      tab.reload()
+      save_unheard(tab, newer)
+      tab.click(button)
+      if tab.count(css("dialog .danger")) > 0 { tab.click(css("dialog .danger")) }
+      expect tab.stored(:local, "saga") == json.encode(newer)
+    }
+  }
+}
+
+test "a yes counts only for the game that the question was about" {
+  tab = open_game(at_death_of(4))
+  tab.click(each("Start over", "Forget Ama"))
+  newer = each(at_death_of(5), facing_after(5), play_out(:seer, 0))
+  tab.store(:local, "saga", json.encode(newer), is_heard: each(true, false))
+  tab.click(css("dialog .danger"))
+  expect tab.stored(:local, "saga") == json.encode(newer)
+}
+
 test "each move puts the focus on what happened next" {
   tab = open_tab("/")
   tab.click("Climb down the ladder")
