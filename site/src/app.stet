@@ -11,8 +11,8 @@ claim before game.play(move) {
   if move is :bury(some(_)) { dialog.confirm returned true }
 }
 
-claim before game.start_over() { dialog.confirm returned true }
-claim never uses Storage.set except [game.play, game.found_another, game.start_over]
+claim before game.start_over(_) { dialog.confirm returned true }
+claim never uses Storage.set except [game.save]
 
 view Page() {
   <div class="light">

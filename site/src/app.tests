@@ -118,7 +118,7 @@ test "starting over in a tab that has fallen behind doesn't abandon a house that
 fn every_screen() -> List<Saga> {
   [
     Saga(),
-    facing_after(5),
+    as_dunu(:facing(:empty_basket)),
     play_until(:seer, 0, saga => saga.stage is :settled(..)),
     at_death_of(1),
     at_death_of(4),
@@ -127,12 +127,12 @@ fn every_screen() -> List<Saga> {
   ]
 }
 
+// The screen writes a button as [Its name], or as [Its name: its text] where those differ.
 fn buttons_of(tab: BrowserTab) -> List<Text> {
-  tab.screen().split('[').list()[1..].map(rest => copy rest.cut(']').0)
+  tab.screen().split('[').list()[1..].map(rest => copy rest.cut(']').0.cut(':').0)
 }
 
 test "no button changes a game that its tab wasn't showing when it was pressed" {
-  set_time_limit(120s)
   screens = every_screen()
   shown = screens[each(0..screens.size)]
   tab = open_game(shown)
@@ -140,8 +140,8 @@ test "no button changes a game that its tab wasn't showing when it was pressed" 
   expect buttons.size >= 3
   for button in buttons {
     for newer in screens.filter(saga => saga != shown) {
+      tab.press("escape")
       tab.store(:local, "saga", json.encode(shown))
-      tab.reload()
       save_unheard(tab, newer)
       tab.click(button)
       if tab.count(css("dialog .danger")) > 0 { tab.click(css("dialog .danger")) }

@@ -9,21 +9,23 @@ pub live living = @current.lineage.living
 pub live is_unreadable = @saved.is_unreadable
 
 pub fn play(move: Move) {
-  luck = Random.below(1_000_000_000)
   shown = copy @current
-
-  // If another tab has played on, this move was meant for a moment that has passed.
-  _ = @saved.change(newest => newest == shown and newest.play(move, luck))
-  Window.focus("telling")
+  var next = copy shown
+  if next.play(move, Random.below(1_000_000_000)) { save(shown, next) }
 }
 
-// Nobody is asked first, so this only replaces a game that's over. Another tab may have begun one.
+// Nobody is asked first, so this only replaces a game that's over.
 pub fn found_another() {
-  @saved.change(newest => if newest.stage.is_over() { newest = Saga() })
-  Window.focus("telling")
+  shown = copy @current
+  if shown.stage.is_over() { save(shown, Saga()) }
 }
 
-pub fn start_over() {
-  @saved.set(Saga())
+// `shown` is the game that the player was asked about.
+pub fn start_over(shown: Saga) { save(shown, Saga()) }
+
+// If another tab has played on, `next` was meant for a moment that has passed, and this tab only
+// catches up.
+fn save(shown: Saga, next: Saga) {
+  @saved.change(newest => if newest == shown { newest = copy next })
   Window.focus("telling")
 }

@@ -50,6 +50,7 @@ pub view Bar() {
 action ask_to_start_over() {
   skip if running
 
+  shown = copy game.current
   is_sure = await dialog.confirm(
     "Abandon this house?",
     detail: "Everyone in it, and everyone under it, will be forgotten.",
@@ -57,5 +58,5 @@ action ask_to_start_over() {
     decline: "Stay",
     is_destructive: true,
   )
-  if is_sure { game.start_over() }
+  if is_sure { game.start_over(shown) }
 }
