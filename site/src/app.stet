@@ -12,6 +12,14 @@ claim before game.play(move) {
 }
 
 claim before game.start_over(_) { dialog.confirm returned true }
+
+// However a save comes about, it takes nothing from a game that's still going without a yes.
+claim before game.save(shown, next) {
+  dialog.confirm returned true
+    or (shown.stage is :departed | :died_out(_))
+    or next.keeps_all_of(shown)
+}
+
 claim never uses Storage.set except [game.save]
 
 view Page() {

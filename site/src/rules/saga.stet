@@ -148,6 +148,9 @@ pub fn Saga.play(edit self, move: Move, luck: Int) -> Bool {
       == (before.lineage.has_forgotten(number) or (result and move == :bury(number)))
   }
 
+  // No other move loses anything that has been played.
+  claim move is :bury(some(_)) or @keeps_all_of(before)
+
   // A wall or an obligation comes only from a choice that promised it, and then it never ends.
   claim @bequests == match (before.stage, move) {
     (:facing(matter), :settle(way)) if matter.story.choice(way).leaves is some(legacy) =>
@@ -247,6 +250,16 @@ spec fn counts(before: Tally, after: Tally, went_well: Bool, was_heeded: Bool) -
     and after.went_well == before.went_well + (if went_well { 1 } else { 0 })
     and after.heeded == before.heeded + (if was_heeded { 1 } else { 0 })
     and after.misled == before.misled + (if was_heeded and not went_well { 1 } else { 0 })
+}
+
+// Every ancestor, wall and oath of an earlier game is still here, and so is all that its last life
+// has lived through.
+pub spec fn Saga.keeps_all_of(self, earlier: Saga) -> Bool {
+  life = earlier.lineage.living
+  (every ancestor in earlier.lineage.ancestors { @lineage.ancestors.has(ancestor) })
+    and (every bequest in earlier.bequests { @bequests.has(bequest) })
+    and (@lineage.ancestors.has(life)
+      or every memory in life.memories { @lineage.living.memories.has(memory) })
 }
 
 pub type NameFault = blank | too_long | taken
