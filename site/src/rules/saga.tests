@@ -46,6 +46,17 @@ test "the founder's wall stands after the founder is forgotten" (seed: u16) {
   expect saga.bequests == bequests and bequests[0].maker == 1
 }
 
+test "a name that has just been let go isn't offered to a later heir" {
+  var saga = at_death_of(4, 0)
+  name = copy saga.lineage.ancestors[1].name
+  expect saga.play(:bury(2), 0)
+  saga = play_until(:seer, 0, it => it.stage is :dead(_), from: saga)
+  for luck in 0..100 {
+    var next = copy saga
+    expect next.play(:bury(1), luck) and next.lineage.living.name != name
+  }
+}
+
 test "a house that lasts has eight lives of four matters, and builds nothing twice" (seed: u16) {
   saga = play_out(:seer, seed)
   expect saga.stage == :departed
