@@ -57,6 +57,19 @@ test "a name that has just been let go isn't offered to a later heir" {
   }
 }
 
+test "once a name is forgotten, it's never in the game again" (player: Player, seed: u16) {
+  var saga = Saga(), rng = random.new(seed), lost = List<Text>()
+  while player.move(saga, edit rng) is some(move) {
+    if move is :bury(some(number)) and saga.lineage.ancestor(number) is some(ancestor) {
+      lost.push(json.encode(ancestor.name))
+    }
+
+    expect saga.play(move, rng.below(1_000_000))
+    saved = json.encode(saga)
+    for name in lost { expect not saved.contains(name) }
+  }
+}
+
 test "a house that lasts has eight lives of four matters, and builds nothing twice" (seed: u16) {
   saga = play_out(:seer, seed)
   expect saga.stage == :departed
