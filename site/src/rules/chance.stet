@@ -4,17 +4,29 @@ import unicode
 import ./estate { Bequest }
 import ./lineage { Life, Lineage }
 import ./matter { Matter }
-import ./saga { longest_name, matters_in_a_life }
+import ./saga { lives, longest_name, matters_in_a_life }
 import ./story { Topic }
 import ./times { Tide, Times }
 
+// Nothing is kept of the forgotten, so an heir's name can't be checked against theirs. Instead each
+// life has five names of its own to pass on, which no other life has.
 const names: List<Text> = [
-  "Besh", "Kira", "Dunu", "Eshi", "Tamu", "Ilka", "Oren", "Nuala", "Sef", "Maru", "Yeva", "Hadi",
-  "Luma", "Teshe", "Orsa", "Pell", "Wenna", "Zuri", "Anik", "Ruhe", "Isko", "Temmi", "Shan", "Uda",
+  "Besh", "Kira", "Dunu", "Eshi", "Tamu",
+  "Ilka", "Oren", "Nuala", "Sef", "Maru",
+  "Yeva", "Hadi", "Luma", "Teshe", "Orsa",
+  "Pell", "Wenna", "Zuri", "Anik", "Ruhe",
+  "Isko", "Temmi", "Shan", "Uda", "Nesh",
+  "Belu", "Koth", "Sura", "Mirru", "Ovi",
+  "Daro", "Hesha", "Ennu", "Tirza", "Lek",
+  "Gilu", "Senna", "Vash", "Okka", "Rimu",
 ]
+
+const names_in_a_life = 5
+claim names.size == lives * names_in_a_life
 
 // Each name, with the key by which names are compared.
 const keyed_names: List<(Text, Text)> = names.map(name => (name, unicode.name_key(name)))
+claim keyed_names.all_distinct(it => it.1)
 
 // Every life meets all three topics before it meets any of them again.
 pub fn next_matter(lineage: Lineage, bequests: [Bequest], edit rng: Rng) -> Matter {
@@ -134,14 +146,17 @@ pub spec fn turns_nothing_back(lineage: Lineage, coming: Times) -> Bool {
 }
 
 pub fn heir_name(lineage: Lineage, edit rng: Rng) -> Text {
+  proved require lineage.living.number <= lives
   claim never panics
   claim 1 <= result.char_count() <= longest_name
 
+  end = lineage.living.number * names_in_a_life
+  offered = keyed_names[end - names_in_a_life..end]
   taken = (lineage.ancestors + [lineage.living]).map(life => unicode.name_key(life.name))
-  unused = keyed_names.filter(((_, key)) => not taken.has(key))
+  unused = offered.filter(((_, key)) => not taken.has(key))
 
-  // At most four names are taken, so one of the first five is free.
-  proof if unused.is_empty() { pigeonhole(keyed_names[..5], it => it.1, taken) }
+  // At most four names are taken, so one of the five is free.
+  proof if unused.is_empty() { pigeonhole(offered, it => it.1, taken) }
   (name, _) = rng.choice(unused) else panic("there are more than four names")
   name
 }

@@ -29,8 +29,8 @@ test "a life has all three topics and no repeats, even when everything has been 
 
 test "a matter is drawn less often for each ancestor who met it" {
   var rng = random.new(0), lineage = Lineage("Ama")
-  lives: List<List<Matter>> = [[:smoke, :painter], [:smoke]]
-  for met in lives {
+  histories: List<List<Matter>> = [[:smoke, :painter], [:smoke]]
+  for met in histories {
     for matter in met {
       lineage.record(Memory { matter, way: :open, went_well: true })
     }
@@ -63,9 +63,11 @@ test "after that one tide turns, and not the one that just did" (seed: Int, last
 }
 
 test "an heir isn't named for anyone who will be under the floor" (seed: Int) {
-  var rng = random.new(seed), lineage = second_life()
-  lineage.bury(none, "Kira", Times {})
-  expect not ["Besh", "Kira"].has(heir_name(lineage, edit rng))
+  var rng = random.new(seed), lineage = Lineage("Pell")
+  for name in ["Wenna", "Anik", "Ruhe"] { lineage.bury(none, name, Times {}) }
+
+  // The player has taken four of the five names that the fourth life passes on.
+  expect heir_name(lineage, edit rng) == "Zuri"
 }
 
 test "an heir isn't offered the name of the one who just died, however it was typed" {
