@@ -12,6 +12,12 @@ fn at_death_of(life: Int, seed: Int) -> Saga {
   play_until(:seer, seed, saga => saga.stage is :dead(_) and saga.lineage.living.number == life)
 }
 
+fn as_heir_of(founder: Str) -> Saga {
+  var saga = Saga()
+  expect saga.play(:begin(founder), 0)
+  play_until(:seer, 0, it => it.lineage.living.number == 2, from: saga)
+}
+
 test "a wall that goes well wins standing and costs grain" {
   var saga = at_first_wall()
   expect saga.play(:settle(:closed), 0)
@@ -35,6 +41,12 @@ test "a name can't be blank, long, or that of someone under the floor" {
   expect not saga.play(:begin("Ama"), 0)
   expect saga.play(:begin(" Çatal Çiçeği "), 0)
   expect saga.lineage.living.name == "Çatal Çiçeği"
+}
+
+test "a zero-width space is no name, and doesn't make an ancestor's name a new one" {
+  saga = as_heir_of("Ama")
+  expect saga.name_fault("\u{200b}") == :blank
+  expect saga.name_fault("Ama\u{200b}") == :taken
 }
 
 test "the founder's wall stands after the founder is forgotten" (seed: u16) {
