@@ -71,9 +71,10 @@ test "an heir isn't named for anyone who will be under the floor" (seed: Int) {
 }
 
 test "an heir isn't offered the name of the one who just died, however it was typed" {
-  lineage = Lineage(each("besh", "KIRA"))
+  lineage = Lineage(each("besh", "KIRA", "Du\u{ad}nu"))
   for seed in 0..200 {
     var rng = random.new(seed)
-    expect heir_name(lineage, edit rng).lower_ascii() != lineage.living.name.lower_ascii()
+    offered = heir_name(lineage, edit rng)
+    expect offered.lower_ascii() != lineage.living.name.replace("\u{ad}", "").lower_ascii()
   }
 }

@@ -49,6 +49,33 @@ test "a zero-width space is no name, and doesn't make an ancestor's name a new o
   expect saga.name_fault("Ama\u{200b}") == :taken
 }
 
+// Every character that a page draws as nothing, or as just a space.
+fn unseen() -> List<Char> {
+  List
+    .filled_by(0xe1000, code => Char.of(code))
+    .filter_map(char => char)
+    .filter(
+      char => char.is_space()
+        or unicode.is_default_ignorable(char)
+        or unicode.category(char) == :control
+    )
+}
+
+test "names that read the same on the page are the same name" {
+  saga = as_heir_of("Old Ama")
+  for char in unseen() {
+    expect saga.name_fault("{char} {char}") == :blank
+    for name in ["{char}Old Ama", "Old {char}Ama", "Old Ama{char}"] {
+      expect saga.name_fault(name) == :taken
+    }
+
+    expect saga.name_fault("Old {char}Uma") is none
+  }
+
+  expect as_heir_of("Old\u{200b}  Ama").name_fault("Old Ama") == :taken
+  expect saga.name_fault("Oldama") is none
+}
+
 test "the founder's wall stands after the founder is forgotten" (seed: u16) {
   var saga = at_death_of(4, seed)
   bequests = saga.bequests
