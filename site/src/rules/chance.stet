@@ -1,8 +1,7 @@
 // All that's left to chance: which matter comes next, which tide turns, and what a child is called.
 import random { Rng }
-import unicode
 import ./estate { Bequest }
-import ./lineage { Life, Lineage }
+import ./lineage { Life, Lineage, name_key }
 import ./matter { Matter }
 import ./saga { lives, longest_name, matters_in_a_life }
 import ./story { Topic }
@@ -25,7 +24,7 @@ const names_in_a_life = 5
 claim names.size == lives * names_in_a_life
 
 // Each name, with the key by which names are compared.
-const keyed_names: List<(Text, Text)> = names.map(name => (name, unicode.name_key(name)))
+const keyed_names: List<(Text, Text)> = names.map(name => (name, name_key(name)))
 claim keyed_names.all_distinct(it => it.1)
 
 // Every life meets all three topics before it meets any of them again.
@@ -152,7 +151,7 @@ pub fn heir_name(lineage: Lineage, edit rng: Rng) -> Text {
 
   end = lineage.living.number * names_in_a_life
   offered = keyed_names[end - names_in_a_life..end]
-  taken = (lineage.ancestors + [lineage.living]).map(life => unicode.name_key(life.name))
+  taken = (lineage.ancestors + [lineage.living]).map(life => name_key(life.name))
   unused = offered.filter(((_, key)) => not taken.has(key))
 
   // At most four names are taken, so one of the five is free.

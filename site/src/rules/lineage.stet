@@ -56,8 +56,20 @@ pub fn Lineage.forgotten(self) -> List<Int> {
   List.filled_by(@living.number, number => number).filter(number => @has_forgotten(number))
 }
 
+// Names are compared as they read on the page, which draws some characters as nothing, and a run of
+// spaces as one. The key is empty if there's nothing to read.
+pub fn name_key(name: Str) -> Text {
+  var drawn = ""
+  for char in name.chars {
+    is_hidden = unicode.is_default_ignorable(char) or unicode.category(char) == :control
+    if char.is_space() or not is_hidden { drawn.push_char(char) }
+  }
+
+  unicode.name_key(unicode.words(drawn).join(" "))
+}
+
 pub fn Lineage.remembers_name(self, name: Str) -> Bool {
-  @ancestors.any(ancestor => unicode.name_key(ancestor.name) == unicode.name_key(name))
+  @ancestors.any(ancestor => name_key(ancestor.name) == name_key(name))
 }
 
 pub fn Lineage.rename(edit self, name: Str) {

@@ -5,7 +5,7 @@ import unicode
 import ./chance
 import ./counsel { Advice, counsel, custom, is_true_to }
 import ./estate { Bequest, dues }
-import ./lineage { Lineage, Memory }
+import ./lineage { Lineage, Memory, name_key }
 import ./matter { Matter }
 import ./plausible { fits_life, fits_stores, rings_true }
 import ./stores { Account, Entry, Store, Stores, net, reckon }
@@ -266,7 +266,7 @@ pub type NameFault = blank | too_long | taken
 
 pub fn Saga.name_fault(self, name: Str) -> NameFault? {
   trimmed = unicode.trim(name)
-  if trimmed.is_empty() { return :blank }
+  if trimmed.is_empty() or name_key(trimmed).is_empty() { return :blank }
   if trimmed.char_count() > longest_name { return :too_long }
   if @lineage.remembers_name(trimmed) { :taken } else { none }
 }
