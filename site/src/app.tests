@@ -227,6 +227,12 @@ test "nothing runs off the side of a phone" {
   expect not tab.overflows_horizontally(css("html"))
 }
 
+test "the funeral of someone with a wide name fits a phone" {
+  tab = open_saved(json.encode(at_death_of(1)).replace("Ama", "WWWWWWWWWWWW"))
+  tab.resize(360, 740)
+  expect not tab.overflows_horizontally(css("html"))
+}
+
 test "random steps never break the page" {
   set_time_limit(120s)
   tab = open_as_dunu(:dead(hardest))
