@@ -1,8 +1,8 @@
 import json
 import test_tabs { BrowserTab, css, open_tab }
-import ./fixtures { as_dunu, hardest, open_as_dunu, open_game, open_saved }
+import ./fixtures { Draft, as_dunu, hardest, open_as_dunu, open_game, open_saved }
 import ./rules/players { play_out, play_until }
-import ./rules/saga { Saga }
+import ./rules/saga { Saga, longest_name }
 import ./rules/stores { Stores }
 
 with test_tabs
@@ -231,6 +231,30 @@ test "the funeral of someone with a wide name fits a phone" {
   tab = open_saved(json.encode(at_death_of(1)).replace("Ama", "WWWWWWWWWWWW"))
   tab.resize(360, 740)
   expect not tab.overflows_horizontally(css("html"))
+}
+
+fn with_every_name(saga: Saga, name: Str) -> Text {
+  var draft = json.decode<Draft>(json.encode(saga))
+  draft.lineage.living.name = name
+  for edit ancestor in draft.lineage.ancestors { ancestor.name = name }
+  json.encode(draft)
+}
+
+test "every screen fits a narrow window, however wide the names are" {
+  set_time_limit(120s)
+  tab = open_tab("/")
+  for width in [320, 901] {
+    tab.resize(width, 740)
+    for saga in every_screen() {
+      for letter in ["W", "⸻"] {
+        tab.store(:local, "saga", with_every_name(saga, letter.repeat(longest_name)))
+        expect tab.count(css(".alert")) == 0
+        if tab.count(css(".forget")) > 0 { tab.click(css(".grave:first-child .forget")) }
+        expect not tab.overflows_horizontally(css("html, .telling, .grave, button, dialog"))
+        tab.press("escape")
+      }
+    }
+  }
 }
 
 test "random steps never break the page" {
