@@ -29,6 +29,10 @@ dialog { background: var(--plaster); color: var(--ink); }
 dialog button.danger { background: var(--loss); }
 html, body, .light { background: var(--earth); }
 
+/* A name may be wider than any of the places that it's written in. */
+main, dialog { overflow-wrap: anywhere; }
+main button { white-space: normal; }
+
 /* Each life has a pigment, which it wears while it lives and speaks in afterward. */
 .life-1 { --pigment: #f0b344; }
 .life-2 { --pigment: #6fcbbd; }

@@ -32,7 +32,7 @@ header { display: grid; grid-template-columns: 3.9rem 1fr; align-items: center; 
 header > :global(.signs) { grid-column: 1 / -1; color: var(--faded-bone); }
 header > :global(.signs li.changed) { background: none; color: #ffd98a; text-decoration: line-through 1px; font-weight: 400; }
 .pit { fill: color-mix(in srgb, var(--pigment) 24%, #1d120d); }
-h3 { margin: 0; color: var(--pigment); font-size: 1.35rem; overflow-wrap: anywhere; }
+h3 { margin: 0; color: var(--pigment); font-size: 1.35rem; }
 h3 small { color: var(--faded-bone); font-size: 0.9rem; font-style: italic; font-weight: 400; }
 
 blockquote {
