@@ -111,9 +111,21 @@ test "once a name is forgotten, it's never in the game again" (player: Player, s
 
 test "a house that lasts has eight lives of four matters, and builds nothing twice" (seed: u16) {
   saga = play_out(:seer, seed)
-  expect saga.stage == :departed
-  expect saga.tally.settled == 32 and saga.tally.went_well == 32 and saga.tally.misled == 0
+  expect is_ruined_by_oaths(saga) or (saga.stage == :departed and saga.tally.settled == 32)
+  expect saga.tally.went_well == saga.tally.settled and saga.tally.misled == 0
   expect Set.of(saga.bequests.map(bequest => bequest.legacy)).size == saga.bequests.size
+}
+
+// The house swore all seven oaths, and couldn't pay them as a life began.
+fn is_ruined_by_oaths(saga: Saga) -> Bool {
+  saga.stage is :died_out(_)
+    and saga.lineage.living.memories.is_empty()
+    and saga.bequests.count(bequest => bequest.legacy.kind == :obligation) == 7
+}
+
+test "oaths can ruin a house in which every matter went well" {
+  saga = play_out(:seer, 64560)
+  expect is_ruined_by_oaths(saga) and saga.tally.settled == 28 and saga.tally.went_well == 28
 }
 
 test "a game ends early only when no kin are left" (player: Player, seed: u16) {
