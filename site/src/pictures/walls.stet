@@ -40,7 +40,9 @@ view Wall(legacy: Legacy) {
       <rect class="panel" x="304" y="322" width="140" height="62" rx="3"/>
       for i in 0..3 { <Crane x={332 + i * 42}/> }
     }
-    else => {}
+    // These are cords. They're listed so that a new wall can't be left undrawn.
+    :brick_debt | :seed_debt | :blade_tithe | :promised_child | :herding_summer | :last_at_feast
+      | :leopard_roof => {}
   }
 }
 

@@ -50,7 +50,7 @@ view ChoiceButton(matter: Matter, way: Way) {
 }
 
 view Whisper(speaker: Int, stance: Stance) {
-  ancestor = game.current.lineage.ancestor(speaker) else return
+  ancestor = game.current.lineage.ancestor(speaker) else panic("only the remembered speak")
 
   <span class="whisper life-{speaker} {stance.name}">"{ancestor.name} {stance.name}"</span>
 }

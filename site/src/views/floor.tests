@@ -1,5 +1,7 @@
+import json
 import test_tabs { css, open_tab }
 import ../fixtures { hardest, open_as_dunu }
+import ../rules/players { play_until }
 
 with test_tabs
 
@@ -122,4 +124,12 @@ test "an answer that another tab has overtaken forgets nobody" {
   expect other.is_visible("Forget Ama")
   tab.click("Let the name go")
   expect other.is_visible("Forget Ama")
+}
+
+test "when another tab has played on to a later matter, only those who are left speak" {
+  tab = open_as_dunu(:facing(:empty_basket))
+  later = play_until(:seer, 0, saga => saga.stage is :facing(_) and saga.tally.settled == 28)
+  tab.store(:local, "saga", json.encode(later))
+  speakers = tab.texts(css(".whisper")).map(whisper => copy whisper.cut(' ').0)
+  expect speakers.sorted() == later.lineage.ancestors.map(ancestor => ancestor.name).sorted()
 }
