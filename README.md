@@ -8,6 +8,17 @@ A short game in a web page, drawn in HTML and SVG. You lead one house in Reedmou
 
 It's written in Stet, whose pages are experimental, and it has only been tried in Chromium.
 
+## Questions for the owner
+
+The spec doesn't settle these.
+
+- **May the one who has just died be the one forgotten?** Today they can't, so that each life advises the next. Otherwise a player could keep the same three for good.
+- **Should the eighth life be offered walls and oaths?** Today it is, on terms that speak of "each later life". None follows, so an oath there is free, and a wall never pays.
+- **Should a name's twelve letters be counted as a reader would?** Today an accent or a vowel sign that's a character of its own counts as one, so लक्ष्मीनारायण is too long. Counting otherwise would let through saves that an older build can't read.
+- **Should stranger names be refused?** Today a name can be a blank Braille cell, differ from an ancestor's only by a look-alike letter, or hold a right-to-left override, which turns the words after it backward.
+- **Must a save outlast a browser that's killed?** Today that can undo the last minute of moves, a forgetting among them. Stet has safer storage, but games in progress would have to be moved to it.
+- **Does it matter that players can edit their own saves?** Today an edit that agrees with the rest is accepted. Stopping that takes a replay, which means keeping the memories of the forgotten.
+
 ## How to play
 
 Name a life, and settle its four matters of grain, marriage and walls with an open hand, a closed hand or joined hands. How a choice turns out depends on the times that are written in the sky, and not on luck. From the third life on, one of them changes with each life.
@@ -15,6 +26,8 @@ Name a life, and settle its four matters of grain, marriage and walls with an op
 The dead speak from below. Each grave shows the times that its owner lived in, with whatever has changed struck out. Heeding them wins a little standing, and defying them costs a little. Some choices build a wall, which gives in every later life, or swear an oath, which takes.
 
 From the fourth death on, each burial rebuilds the house, and you choose which of the three older ancestors to forget. The one who has just died can't be chosen, since every life gets to advise the next. Grain or standing that you can't pay is paid in kin, and the game ends early if none are left. The game is saved in the browser after every move.
+
+A name can't be blank, or read the same as an ancestor's, whatever its capitals, extra spaces or invisible characters. The game never suggests a name twice in one house, but you may type a forgotten one again. One that you typed yourself may by chance be suggested later, since nothing is kept of it.
 
 ## The rules that it keeps
 
@@ -33,23 +46,23 @@ These hold for any moves in any order, and any luck:
 - **There's always a matter to deal.** A life meets all three topics before it repeats one, and never meets a matter twice, or one that has already left a wall or an obligation.
 - **Every matter has a choice that goes well and one that goes badly,** whatever the times.
 - **No move panics,** and a move is refused only if it's out of turn, has a faulty name, or forgets someone who can't be forgotten.
-- **The page forgets an ancestor, or abandons a house, only after a yes** in its dialog. Only the three functions in game.stet write the saved game. This rests on Stet's experimental model of a page.
+- **The page asks before it takes anything from a game that's still going.** Unless its dialog got a yes, what it saves has every ancestor, memory, wall and oath of the game that it set out from. Only `save` in game.stet writes the saved game. This rests on Stet's experimental model of a page. That the dialog names the right person, and that no newer game is overwritten, are only tested.
 
-The proofs stop at the values that the page is given to draw, and no claim says what it draws. They take the stories and the tables as written, including which times each choice needs. Looking that up (`Matter.goes_well`) and judging a name (`Saga.name_fault`) are shared by the claims and the code, so those two are only tested.
+The proofs stop at the values that the page is given to draw, and no claim says what it draws. They take the stories and the tables as written, including which times each choice needs. Looking those up (`Story.choice`, `Matter.goes_well`), knowing the founder's first matter (`is_founding`) and judging a name (`Saga.name_fault`) are shared by the claims and the code, so they're only tested.
 
 ### Checked as a saved game is read
 
-A save is treated as unreadable unless its parts agree with each other: the stage with the life's number and memories, each memory with its times, the walls and oaths with the choices of those who are remembered, the stores with the account on show, and the tally with the number of matters. Every move is proved to keep these, so a game that was really played passes. If you change what a story's choice needs or leaves, older saves may not.
+A save is treated as unreadable unless its parts agree with each other: the stage with the life's number and memories, each memory with its times, the walls and oaths with the choices of those who are remembered, the stores with the account on show, and the tally with the number of matters. Every move is proved to keep these, so a game that was really played passes. If you change what a story's choice needs or leaves, older saves may not, and `stet check` says so.
 
 That isn't a replay, since nothing is kept of the forgotten. An edit that agrees with the rest still gets through, such as other stores between matters, other memories that suit the times, two ancestors with one name, or another wall from a forgotten life.
 
 ### Only tested
 
-- All that the page shows: the words of the advice, the figures, the picture and the layers of the mound. Page tests read these back, play all eight lives, and try double clicks, reloads, a second tab, full storage and a damaged save.
-- That a move, or "Found another house", in a tab that has missed another tab's save changes nothing, and brings that tab up to date. A browser has no lock on its storage, so one of two saves within a few milliseconds may still be lost.
-- That a forgotten name and its memories are gone from the page and from the saved text.
+- All that the page shows: the words of the advice, the figures, the picture and the layers of the mound. Page tests read these back, play all eight lives, and try double clicks, reloads, a second tab, full storage, a damaged save, and wide names in narrow windows.
+- That no button changes a game that its tab wasn't showing, and that a yes counts only for the game that it was asked about. The tab catches up instead. If the newer save is one that it can't read, it plays on, and keeps that text under "saga.unread". A browser has no lock on its storage, so one of two saves within a few milliseconds may still be lost.
+- That a forgotten name and its memories are gone from the page and from the saved text, and that the name isn't suggested again.
 - The odds of each matter, which of two equally like memories is recalled, and the rules for names.
-- The balance. In 100 simulated games each, a player who weighs advice against the times lasts in at least 70, and one who simply obeys it in at most 45.
+- The balance. In 100 simulated games each, a player who weighs advice against the times lasts in at least 70, and one who simply obeys it in at most 45. Even one whose every matter goes well can be ruined by oaths, though very seldom.
 
 Nothing checks that each story's prose suits the times that it depends on.
 
