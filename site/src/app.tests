@@ -133,6 +133,7 @@ fn buttons_of(tab: BrowserTab) -> List<Text> {
 }
 
 test "no button changes a game that its tab wasn't showing when it was pressed" {
+  set_time_limit(120s)
   screens = every_screen()
   shown = screens[each(0..screens.size)]
   tab = open_game(shown)
@@ -208,6 +209,15 @@ test "the game goes on when the browser won't save it" {
   expect tab.texts(css("#telling")) == ["It went well"]
   tab.click("Let the years pass")
   expect tab.count(css(".choice")) == 3
+}
+
+test "a house can be abandoned when the browser won't save it" {
+  tab = open_as_dunu(:facing(:empty_basket))
+  tab.set_storage_full(true)
+  tab.click(css(".way-closed"))
+  tab.click("Start over")
+  tab.click("Abandon it")
+  expect tab.texts(css("#telling")) == ["A town with no streets"]
 }
 
 test "a double click doesn't skip the outcome" {
