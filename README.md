@@ -8,26 +8,41 @@ A short game in a web page, drawn in HTML and SVG. You lead one house in Reedmou
 
 It's written in Stet, whose pages are experimental, and it has only been tried in Chromium.
 
-## Questions for the owner
-
-The spec doesn't settle these.
-
-- **May the one who has just died be the one forgotten?** Today they can't, so that each life advises the next. Otherwise a player could keep the same three for good.
-- **Should the eighth life be offered walls and oaths?** Today it is, on terms that speak of "each later life". None follows, so an oath there is free, and a wall never pays.
-- **Should a name's twelve letters be counted as a reader would?** Today an accent or a vowel sign that's a character of its own counts as one, so लक्ष्मीनारायण is too long. Counting otherwise would let through saves that an older build can't read.
-- **Should stranger names be refused?** Today a name can be a blank Braille cell, differ from an ancestor's only by a look-alike letter, or hold a right-to-left override, which turns the words after it backward.
-- **Must a save outlast a browser that's killed?** Today that can undo the last minute of moves, a forgetting among them. Stet has safer storage, but games in progress would have to be moved to it.
-- **Does it matter that players can edit their own saves?** Today an edit that agrees with the rest is accepted. Stopping that takes a replay, which means keeping the memories of the forgotten.
-
 ## How to play
 
 Name a life, and settle its four matters of grain, marriage and walls with an open hand, a closed hand or joined hands. How a choice turns out depends on the times that are written in the sky, and not on luck. From the third life on, one of them changes with each life.
 
 The dead speak from below. Each grave shows the times that its owner lived in, with whatever has changed struck out. Heeding them wins a little standing, and defying them costs a little. Some choices build a wall, which gives in every later life, or swear an oath, which takes.
 
+Each wall and oath has one hearing, four lives after the life that made it. Hearings come between the fourth matter and the funeral, one at a time, in the order made. If the maker is remembered, they alone speak, and tell their memory of making it. Otherwise nobody does. A hearing makes no memory, counts in no tally and wins no standing. Both answers are always allowed:
+
+| Answer | With a witness | Without |
+|-|-|-|
+| Pay the oath | −2 of its store | −6 of its store |
+| Put it off | −3 standing | −3 standing |
+| Keep the wall | nothing | −3 grain |
+| Give it up | +3 grain | nothing |
+
+A paid oath takes no more, and a wall that's given up gives no more. Both stay in the mound, count in the dig, and are never made again. The others go on as before.
+
 From the fourth death on, each burial rebuilds the house, and you choose which of the three older ancestors to forget. The one who has just died can't be chosen, since every life gets to advise the next. Grain or standing that you can't pay is paid in kin, and the game ends early if none are left. The game is saved in the browser after every move.
 
+After the eighth funeral's forgetting, the house leaves. It pays every unpaid oath and gives up every wall that it still holds, at the prices above and in one account, with the three names that it carries as witnesses. If that leaves no kin, the hearth goes cold. Otherwise the ending is ranked on the stores that remain.
+
+You can see all this coming. A choice and the mound say when a wall or an oath will be heard, or that it's settled on leaving. At a funeral each grave lists what its owner could still witness, and the question before forgetting names it. A funeral lists the heir's dues, with walls and oaths in the order made and then hard times. The eighth shows the stores that each forgetting would leave.
+
+A game that was saved before there were hearings plays on. A hearing whose moment has passed is skipped, and leaving settles it. A finished game stays as it ended.
+
 A name can't be blank, or read the same as an ancestor's, whatever its capitals, extra spaces or invisible characters. The game never suggests a name twice in one house, but you may type a forgotten one again. One that you typed yourself may by chance be suggested later, since nothing is kept of it.
+
+## Limits
+
+- The one who has just died can't be the one forgotten.
+- The eighth life is offered walls and oaths like any other. No later life gains or loses by them, but leaving settles them.
+- A name has at most twelve characters, and an accent or a vowel sign that's a character of its own counts as one, so लक्ष्मीनारायण is too long.
+- A name can be a blank Braille cell, differ from an ancestor's only by a look-alike letter, or hold a right-to-left override, which turns the words after it backward.
+- A browser that's killed can undo the last minute of moves, a forgetting among them.
+- Players can edit their own saves. An edit that agrees with the rest is accepted.
 
 ## The rules that it keeps
 
