@@ -299,7 +299,7 @@ pub fn Saga.voices(self) -> List<Advice> {
   }
 }
 
-spec fn matter_at_hand(stage: Stage) -> Matter? {
+pub fn matter_at_hand(stage: Stage) -> Matter? {
   match stage {
     :facing(matter) => matter
     :settled(memory, _) => memory.matter

@@ -45,6 +45,7 @@ blockquote {
 }
 
 .verdict { display: flex; align-items: center; gap: 0.4rem; margin-top: auto; color: var(--pigment); font-weight: 700; }
+.verdict small { display: block; color: inherit; font-size: 0.9rem; font-weight: 400; line-height: 1.2; }
 .aside { padding-bottom: 0.2rem; color: var(--faded-bone); font: 0.74rem/1.2 var(--font-small); }
 
 .forget { margin: auto 0.6rem 0.2rem; border: 1px solid var(--pigment); background: none; color: var(--pigment); }

@@ -6,7 +6,7 @@ import ../pictures/bones { Bones }
 import ../rules/counsel { Advice, Echo }
 import ../rules/lineage { Life, most_remembered }
 import ../rules/matter { Matter }
-import ../rules/saga { lives }
+import ../rules/saga { lives, matter_at_hand }
 import ./lessons { Lessons }
 import ./parts { Signs, ordinal, way_icon }
 
@@ -77,20 +77,22 @@ action ask_to_forget(ancestor: Life) {
 
 view Voice(advice: Advice) {
   way = advice.memory.way
+  matter = matter_at_hand(game.current.stage) else panic("advice is always about a matter")
+  label = matter.story.choice(way).label
 
   <blockquote>"“{advice.memory.telling()}”"</blockquote>
   <p class="verdict {advice.stance.name}">
     <Icon name={way_icon(way)}/>
     match advice.stance {
-      :urges => "So {way.advice}."
-      :warns => "So do not {way.advice}."
+      :urges => <span>"So {way.advice}. "<small>"Choose “{label}”."</small></span>
+      :warns => <span>"So do not {way.advice}. "<small>"Don't choose “{label}”."</small></span>
     }
   </p>
   <p class="aside">
-    match game.current.stage {
-      :facing(matter) => "{resemblance(advice.memory.matter, matter)}"
-      :settled(memory, _) => "{hindsight(advice, memory.matter)}"
-      else => {}
+    if game.current.stage is :facing(_) {
+      "{resemblance(advice.memory.matter, matter)}"
+    } else {
+      "{hindsight(advice, matter)}"
     }
   </p>
 }

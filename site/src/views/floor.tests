@@ -12,8 +12,11 @@ test "each ancestor recalls their own most similar matter" {
     "“When my aunt was caught giving our barley away, I sealed the bin and stamped the clay. Shut up in that damp, the whole bin went moldy.”",
     "“When our oven smoked the Leopards out of bed, I said that the oven was there first. They built a new room on the far side, and the elders said we had kept faith.”",
   ]
-  expect tab.texts(css(".verdict"))
-    == ["So open your hand.", "So do not close your hand.", "So close your hand."]
+  expect tab.texts(css(".verdict")) == [
+    "So open your hand. Choose “Fill the basket and ask nothing”.",
+    "So do not close your hand. Don't choose “Say that you have none to spare”.",
+    "So close your hand. Choose “Say that you have none to spare”.",
+  ]
   expect tab.texts(css(".aside")) == [
     "The very same thing happened then.",
     "What it has in common: Grain",
