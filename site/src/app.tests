@@ -237,6 +237,15 @@ test "nothing runs off the side of a phone" {
   expect not tab.overflows_horizontally(css("html"))
 }
 
+test "a phone repeats the matter's title above the choices, and a wide window doesn't" {
+  tab = open_as_dunu(:facing(:empty_basket))
+  tab.resize(360, 740)
+  expect tab.texts(css(".choices > :first-child")) == ["The empty basket"]
+  expect tab.is_visible(css(".reminder"))
+  tab.resize(1280, 800)
+  expect not tab.is_visible(css(".reminder"))
+}
+
 test "the funeral of someone with a wide name fits a phone" {
   tab = open_saved(json.encode(at_death_of(1)).replace("Ama", "WWWWWWWWWWWW"))
   tab.resize(360, 740)

@@ -82,6 +82,8 @@
 .whisper.urges { background: var(--pigment); }
 .whisper.warns { background: var(--earth); color: var(--pigment); }
 
+.reminder { display: none; margin: 0; font-size: 1.25rem; font-weight: 600; line-height: 1.1; }
+
 @keyframes appear { from { opacity: 0; } }
 
 /* On a narrow screen the dead speak between the matter and the choices. */
@@ -90,4 +92,5 @@
   .telling, .actions { padding: 1rem; background: var(--plaster); color: var(--ink); }
   .actions { padding-top: 0; }
   .actions.choices { order: 2; padding-top: 1rem; }
+  .reminder { display: block; }
 }

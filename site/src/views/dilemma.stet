@@ -26,6 +26,7 @@ pub view Dilemma(matter: Matter) {
     <p>{story.scene}</p>
   </section>
   <div class="actions choices">
+    <p class="reminder">{story.title}</p>
     for way in Way.all { <ChoiceButton matter={matter} way={way}/> }
   </div>
 }
