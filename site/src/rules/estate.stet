@@ -1,5 +1,5 @@
 // The walls and obligations that one life leaves to all the later ones. Nothing here knows who is
-// remembered, so forgetting someone can't change what the house earns or owes.
+// remembered, so forgetting someone can't change what they give or take as a life begins.
 import json { Json }
 import ./stores { Entry, Store, net }
 import ./times { Times }
@@ -44,9 +44,16 @@ pub fn Legacy.lasting_entry(self) -> Entry {
   Entry { reason: @title, store: @store, amount: if @kind == :wall { 1 } else { -1 } }
 }
 
-// `maker` is the number of a life and not a name, since the name may be forgotten.
-pub data Bequest { key legacy: Legacy, maker: Int }
+// To end an oath is to pay it, and to keep one is to put it off. To end a wall is to give it up.
+pub type Answer = end | keep
+
+// `maker` is the number of a life and not a name, since the name may be forgotten. `answer` is the
+// latest that the house has given about it.
+pub data Bequest { key legacy: Legacy, maker: Int, answer: Answer? = none }
 pub Bequest is Json
+
+// Whether it still gives or takes.
+pub fn Bequest.holds(self) -> Bool { @answer != :end }
 
 // What hard times cost a generation, whatever it does.
 pub fn hardships(times: Times) -> List<Entry> {
@@ -68,11 +75,13 @@ fn hardship(reason: Str, store: Store) -> Entry { Entry { reason, store, amount:
 
 // Everything that falls due when a new life begins.
 pub fn dues(bequests: [Bequest], times: Times) -> List<Entry> {
-  claim result.size >= bequests.size
+  spec held = bequests.filter(bequest => bequest.holds())
+  claim result.size >= held.size
   claim every entry in result { -2 <= entry.amount <= 1 }
-  claim every i in 0..bequests.size { result[i] == bequests[i].legacy.lasting_entry() }
+  claim every i in 0..held.size { result[i] == held[i].legacy.lasting_entry() }
 
-  // Each wall gives one and each obligation takes one. Nothing else is due but for hard times.
+  // Each wall gives one and each obligation takes one, until it's ended. Nothing else is due but
+  // for hard times.
   claim every store: Store {
     net(result, store)
       == how_many(bequests, :wall, store)
@@ -80,11 +89,16 @@ pub fn dues(bequests: [Bequest], times: Times) -> List<Entry> {
         - (if is_hard_on(times, store) { 2 } else { 0 })
   }
 
-  bequests.map(bequest => bequest.legacy.lasting_entry()) + hardships(times)
+  bequests.filter(bequest => bequest.holds()).map(bequest => bequest.legacy.lasting_entry())
+    + hardships(times)
 }
 
 spec fn how_many(bequests: [Bequest], kind: Kind, store: Store) -> Int {
-  bequests.count(bequest => bequest.legacy.kind == kind and bequest.legacy.store == store)
+  bequests.count(
+    bequest => bequest.answer != :end
+      and bequest.legacy.kind == kind
+      and bequest.legacy.store == store
+  )
 }
 
 spec fn is_hard_on(times: Times, store: Store) -> Bool {
