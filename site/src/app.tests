@@ -1,6 +1,6 @@
 import json
 import test_tabs { BrowserTab, css, open_tab }
-import ./fixtures { Draft, as_dunu, hardest, open_as_dunu, open_game, open_saved }
+import ./fixtures { Draft, as_dunu, hardest, life_ending, open_as_dunu, open_game, open_saved }
 import ./rules/players { play_out, play_until }
 import ./rules/saga { Saga, longest_name }
 import ./rules/stores { Stores }
@@ -120,6 +120,8 @@ fn every_screen() -> List<Saga> {
     Saga(),
     as_dunu(:facing(:empty_basket)),
     play_until(:seer, 0, saga => saga.stage is :settled(..)),
+    play_until(:seer, 0, saga => saga.stage is :hearing(_)),
+    play_until(:seer, 0, saga => saga.stage is :heard(..)),
     at_death_of(1),
     at_death_of(4),
     play_out(:seer, 0),
@@ -237,10 +239,14 @@ test "nothing runs off the side of a phone" {
   expect not tab.overflows_horizontally(css("html"))
 }
 
-test "a phone repeats the matter's title above the choices, and a wide window doesn't" {
-  tab = open_as_dunu(:facing(:empty_basket))
+test "a phone repeats the title above the choices, and a wide window doesn't" {
+  (saga, title) = each(
+    (as_dunu(:facing(:empty_basket)), "The empty basket"),
+    (life_ending(5, [1, 3, 4], [(1, :brick_debt)], Stores {}), "The count of the bricks"),
+  )
+  tab = open_game(saga)
   tab.resize(360, 740)
-  expect tab.texts(css(".choices > :first-child")) == ["The empty basket"]
+  expect tab.texts(css(".choices > :first-child")) == [title]
   expect tab.is_visible(css(".reminder"))
   tab.resize(1280, 800)
   expect not tab.is_visible(css(".reminder"))

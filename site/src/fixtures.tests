@@ -1,11 +1,11 @@
 // A game that is written out by hand, so that what the page should show can be worked out by hand.
 import json { Json }
-import test_tabs { BrowserTab, open_tab }
-import ./rules/estate { Bequest }
+import test_tabs { BrowserTab, css, open_tab }
+import ./rules/estate { Bequest, Legacy }
 import ./rules/lineage { Life, Memory }
 import ./rules/matter { Matter }
 import ./rules/saga { Saga, Stage, Tally }
-import ./rules/stores { Stores }
+import ./rules/stores { Stores, reckon }
 import ./rules/story { Way }
 import ./rules/times { Times }
 
@@ -69,6 +69,70 @@ pub fn as_dunu(stage: Stage, stores: Stores = Stores {}) -> Saga {
 
   lineage = DraftLineage { living, ancestors: ancestors() }
   Draft { lineage, bequests, stores, stage, tally }.read() else panic("no play could reach this")
+}
+
+const names: List<Text> = ["Ama", "Besh", "Kira", "Dunu", "Eshi", "Ilka", "Oren", "Sef"]
+
+const eras = [
+  Times {},
+  Times {},
+  dry,
+  dry_and_crowded,
+  Times { is_crowded: true },
+  Times { is_crowded: true, has_empty_paths: true },
+  Times { has_empty_paths: true },
+  Times { is_dry: true, has_empty_paths: true },
+]
+
+fn choice_that_leaves(legacy: Legacy) -> (Matter, Way) {
+  Matter.all
+      .flat_map(matter => Way.all.map(way => (matter, way)))
+      .first_where(((matter, way)) => matter.story.choice(way).leaves == legacy)
+    else panic("some choice leaves it")
+}
+
+// It made what `left` says that it did, and its other choices left nothing.
+fn life_of(number: Int, left: [(Int, Legacy)]) -> Life {
+  made = left.filter(it => it.0 == number).map(it => choice_that_leaves(it.1))
+  others: List<(Matter, Way)> = [
+    (:empty_basket, :open), (:shell_trader, :closed), (:low_field, :open), (:newcomers, :open),
+  ]
+  lived(number, names[number - 1], eras[number - 1], (made + others)[..4])
+}
+
+pub fn holding(grain: Int, kin: Int, standing: Int) -> Stores { Stores { grain, kin, standing } }
+
+// A game in which this life has just settled its fourth matter. `left` has each wall and oath,
+// after the number of its maker.
+pub fn after_matters(life: Int, graves: [Int], left: [(Int, Legacy)], stores: Stores) -> Saga {
+  living = life_of(life, left)
+  draft = Draft {
+    lineage: DraftLineage { living, ancestors: graves.map(number => life_of(number, left)) },
+    bequests: left.map(((maker, legacy)) => Bequest { legacy, maker }),
+    stores,
+    stage: :settled(living.memories[3], reckon(stores, [])),
+    tally: Tally { settled: life * 4 },
+  }
+
+  draft.read() else panic("no play could reach this")
+}
+
+// The same game at its first hearing, or at the funeral if it has none.
+pub fn life_ending(life: Int, graves: [Int], left: [(Int, Legacy)], stores: Stores) -> Saga {
+  var saga = after_matters(life, graves, left, stores)
+  expect saga.play(:go_on, 0)
+  saga
+}
+
+pub fn stores_shown(tab: BrowserTab) -> Text { tab.texts(css(".store b")).join(", ") }
+
+pub fn saved_game(tab: BrowserTab) -> Saga {
+  json.try_decode<Saga>(tab.stored(:local, "saga") else "") else panic("a game should be saved")
+}
+
+pub fn forget(tab: BrowserTab, name: Str) {
+  tab.click("Forget {name}")
+  tab.click("Let the name go")
 }
 
 pub fn open_as_dunu(stage: Stage, stores: Stores = Stores {}) -> BrowserTab {

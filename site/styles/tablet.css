@@ -78,6 +78,16 @@
 .choice .notes:not(:empty) { margin-top: 0.2rem; }
 .choice .terms { flex-basis: 100%; font: 0.76rem/1.4 var(--font-small); color: var(--faded-ink); }
 
+.answer { grid-template-columns: minmax(0, 1fr) auto; padding-left: 0.8rem; }
+.answer .amount { font-size: 0.95rem; }
+.answer .terms { grid-column: 1 / -1; margin-top: 0.2rem; }
+.fatal { color: var(--loss); }
+
+.at-issue { display: flex; align-items: center; gap: 0.5rem; padding: 0.3rem 0; border-block: 1px solid #e6d6b6; }
+.at-issue strong { flex: 1; }
+.at-issue small { color: var(--faded-ink); font: 0.76rem var(--font-small); white-space: nowrap; }
+.witness { font-style: italic; }
+
 .whisper { padding: 0 0.5rem; border-radius: 1rem; font: 600 0.74rem/1.6 var(--font-small); }
 .whisper.urges { background: var(--pigment); }
 .whisper.warns { background: var(--earth); color: var(--pigment); }

@@ -3,7 +3,16 @@ import ./estate { Answer, Bequest, Kind, Legacy }
 import ./lineage { Lineage, Memory }
 import ./stores { Entry, Store }
 
-pub table amount(kind: Kind, answer: Answer, has_witness: Bool) -> Int {
+pub const lives_until_heard = 4
+
+// What this life has to hear next. Walls and oaths are listed in the order made.
+pub fn next_hearing(bequests: [Bequest], life: Int) -> Bequest? {
+  bequests.first_where(
+    bequest => bequest.answer is none and bequest.maker == life - lives_until_heard
+  )
+}
+
+table amount(kind: Kind, answer: Answer, has_witness: Bool) -> Int {
   :obligation | :end  | true  => -2
   :obligation | :end  | false => -6
   :obligation | :keep | _     => -3

@@ -2,6 +2,7 @@
 // words, and a saved game is tested against them as it's read.
 import ./chance
 import ./estate { Bequest }
+import ./hearing { lives_until_heard, next_hearing }
 import ./lineage { Life }
 import ./saga { Stage, longest_name, matters_in_a_life }
 import ./stores { Stores }
@@ -13,6 +14,7 @@ pub spec fn fits_life(stage: Stage, life: Life) -> Bool {
     :born(account) => matters == 0 and (account is none) == (life.number == 1)
     :facing(_) => matters < matters_in_a_life
     :settled(memory, _) => matters <= matters_in_a_life and life.memories.last() == memory
+    :hearing(_) | :heard(..) => matters == matters_in_a_life
     :dead(coming) => matters == matters_in_a_life and chance.can_follow(life, coming)
     :departed => matters == 0
     :died_out(_) => matters <= matters_in_a_life
@@ -24,10 +26,26 @@ pub spec fn fits_stores(stage: Stage, stores: Stores) -> Bool {
   match stage {
     :born(none) => stores == Stores {}
     :born(some(account)) => account.adds_up() and stores == account.after and stores.kin > 0
-    :settled(_, account) => account.adds_up() and stores == account.after
+    :settled(_, account) | :heard(_, account) => account.adds_up() and stores == account.after
     :died_out(account) => account.adds_up() and stores == account.after and stores.kin == 0
-    :facing(_) | :dead(_) | :departed => stores.kin > 0
+    :facing(_) | :hearing(_) | :dead(_) | :departed => stores.kin > 0
   }
+}
+
+// Nothing is answered before its hearing, and the hearing on show is one of this life's. One that's
+// past may have no answer, if the game was saved before there were hearings.
+pub spec fn fits_hearings(stage: Stage, bequests: [Bequest], life: Int) -> Bool {
+  reached = if stage is :born(_) | :facing(_) | :settled(..) { life - 1 } else { life }
+  (every bequest in bequests {
+    bequest.answer is none or bequest.maker + lives_until_heard <= reached
+  })
+    and match stage {
+      :hearing(bequest) => next_hearing(bequests, life) == bequest
+      :heard(bequest, _) => bequests.has(bequest)
+        and bequest.answer is not none
+        and bequest.maker + lives_until_heard == life
+      else => true
+    }
 }
 
 // The life has a name, met no matter twice, remembers each as its times decided it, and left behind
@@ -42,7 +60,9 @@ pub spec fn rings_true(life: Life, bequests: [Bequest]) -> Bool {
       memory.went_well == memory.matter.goes_well(memory.way, life.times)
     })
     and (every memory in memories {
-      if memory.legacy() is some(legacy) { bequests.has(Bequest { legacy, maker: life.number }) }
+      if memory.legacy() is some(legacy) {
+        any bequest in bequests { bequest.legacy == legacy and bequest.maker == life.number }
+      }
     })
     and (every bequest in bequests {
       if bequest.maker == life.number {

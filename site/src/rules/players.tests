@@ -1,6 +1,7 @@
 // Ways of playing, for tests that need a game to have been played.
 import random { Rng }
 import ./counsel { custom }
+import ./estate { Answer, Bequest }
 import ./matter { Matter }
 import ./saga { Move, Saga }
 import ./story { Way }
@@ -13,7 +14,8 @@ pub fn Player.move(self, saga: Saga, edit rng: Rng) -> Move? {
   match saga.stage {
     :born(_) => :begin(saga.lineage.living.name)
     :facing(matter) => :settle(@way(saga, matter, edit rng))
-    :settled(..) => :go_on
+    :hearing(bequest) => :answer(@answer(saga, bequest, edit rng))
+    :settled(..) | :heard(..) => :go_on
     :dead(_) if saga.lineage.is_full() => :bury(saga.lineage.ancestors[rng.below(3)].number)
     :dead(_) => :bury(none)
     :departed | :died_out(_) => none
@@ -32,6 +34,18 @@ fn Player.way(self, saga: Saga, matter: Matter, edit rng: Rng) -> Way {
   })
 
   best else panic("there are three ways")
+}
+
+// Anyone sensible keeps a wall if that's free, and pays an oath unless it takes the last of the
+// kin.
+fn Player.answer(self, saga: Saga, bequest: Bequest, edit rng: Rng) -> Answer {
+  if self is :careless | :fool { return Answer.all[rng.below(2)] }
+  keeps = match bequest.legacy.kind {
+    :wall => not saga.lineage.has_forgotten(bequest.maker)
+    :obligation => saga.account_of_answer(bequest, :end).after.kin == 0
+  }
+
+  if keeps { :keep } else { :end }
 }
 
 // Advice counts the other way round if what it depended on has changed.

@@ -4,10 +4,11 @@ import random { Rng }
 import unicode
 import ./chance
 import ./counsel { Advice, counsel, custom, is_true_to }
-import ./estate { Bequest, dues }
+import ./estate { Answer, Bequest, dues }
+import ./hearing { next_hearing, price, price_in, testimony }
 import ./lineage { Lineage, Memory, name_key }
 import ./matter { Matter }
-import ./plausible { fits_life, fits_stores, rings_true }
+import ./plausible { fits_hearings, fits_life, fits_stores, rings_true }
 import ./stores { Account, Entry, Store, Stores, net, reckon }
 import ./story { Way }
 import ./times { Times }
@@ -23,6 +24,8 @@ pub type Stage =
   | born(dues: Account?)
   | facing(Matter)
   | settled(Memory, Account)
+  | hearing(Bequest)
+  | heard(Bequest, Account)
   | dead(coming: Times)
   | departed
   | died_out(Account)
@@ -35,12 +38,12 @@ pub fn Stage.is_over(self) -> Bool { self is :departed | :died_out(_) }
 spec fn Stage.account(self) -> Account? {
   match self {
     :born(account) => account
-    :settled(_, account) | :died_out(account) => account
-    :facing(_) | :dead(_) | :departed => none
+    :settled(_, account) | :heard(_, account) | :died_out(account) => account
+    :facing(_) | :hearing(_) | :dead(_) | :departed => none
   }
 }
 
-pub type Move = begin(name: Text) | settle(Way) | go_on | bury(forgotten: Int?)
+pub type Move = begin(name: Text) | settle(Way) | answer(Answer) | go_on | bury(forgotten: Int?)
 
 // `heeded` counts the choices that the dead favored, and `misled` those of them that went badly.
 pub data Tally { settled: Int = 0, went_well: Int = 0, heeded: Int = 0, misled: Int = 0 }
@@ -62,6 +65,7 @@ pub type Saga {
   claim fits_stores(@stage, @stores)
   // The matter at hand is still to be settled.
   claim if @stage is :facing(matter) { chance.is_open(matter, @lineage.living, @bequests) }
+  claim fits_hearings(@stage, @bequests, @lineage.living.number)
   // The times turn as they should.
   claim if @lineage.ancestors.last() is some(parent) {
     chance.can_follow(parent, @lineage.living.times)
@@ -82,15 +86,26 @@ pub type Saga {
     == (@lineage.living.number - 1) * matters_in_a_life + @lineage.living.memories.size
   claim 0 <= @tally.went_well <= @tally.settled - @tally.misled
   claim 0 <= @tally.misled <= @tally.heeded <= @tally.settled
-  // No method, even one that's added later, takes down a wall or brings back the forgotten.
+  // No method, even one that's added later, takes a wall out of the mound, reopens what has been
+  // answered or brings back the forgotten.
   claim every pub method {
-    (every bequest in old @bequests { @bequests.has(bequest) })
+    (every bequest in old @bequests { lives_on(bequest, @bequests) })
       and (every number: Int {
         if (old @lineage).has_forgotten(number) { @lineage.has_forgotten(number) }
       })
   }
 
 pub Saga is Json
+
+// It's still there under its maker's number. If it was heard it stays heard, and if it was ended it
+// stays ended.
+spec fn lives_on(bequest: Bequest, later: [Bequest]) -> Bool {
+  any other in later {
+    other.legacy == bequest.legacy
+      and other.maker == bequest.maker
+      and (bequest.answer is none or other.answer == bequest.answer or other.answer == :end)
+  }
+}
 
 pub fn Saga.new() -> Saga { Saga { lineage: Lineage("Ama") } }
 
@@ -151,21 +166,25 @@ pub fn Saga.play(edit self, move: Move, luck: Int) -> Bool {
   // No other move loses anything that has been played.
   claim move is :bury(some(_)) or @keeps_all_of(before)
 
-  // A wall or an obligation comes only from a choice that promised it, and then it never ends.
+  // A wall or an obligation comes only from a choice that promised it, and is changed only by the
+  // answer at its own hearing.
   claim @bequests == match (before.stage, move) {
     (:facing(matter), :settle(way)) if matter.story.choice(way).leaves is some(legacy) =>
       before.bequests + [Bequest { legacy, maker: life.number }]
+    (:hearing(heard), :answer(answer)) =>
+      before.bequests.map(it => if it == heard { Bequest { ..it, answer } } else { it })
     else => before.bequests
   }
 
-  // The stores change only by an account that the player is shown. There's one for each matter, and
-  // one for each new life, in which all the bequests count, whoever has just been forgotten.
+  // The stores change only by an account that the player is shown. There's one for each matter, one
+  // for each hearing, and one for each new life, in which all that still holds counts, whoever has
+  // just been forgotten.
   spec begins_a_life = result and move is :bury(_) and life.number < lives
   claim if begins_a_life {
     @stage.account() == reckon(before.stores, dues(before.bequests, @lineage.living.times))
   }
 
-  claim if begins_a_life or (result and move is :settle(_)) {
+  claim if begins_a_life or (result and move is :settle(_) | :answer(_)) {
     @stage.account() is some(account)
       and account == reckon(before.stores, account.entries)
       and @stores == account.after
@@ -180,6 +199,11 @@ pub fn Saga.play(edit self, move: Move, luck: Int) -> Bool {
     }
   }
 
+  // An answer costs what it was shown to cost.
+  claim if (before.stage, move) is (:hearing(bequest), :answer(answer)) {
+    @stage == :heard(Bequest { ..bequest, answer }, before.account_of_answer(bequest, answer))
+  }
+
   // The tally that's shown at the end counts what really happened.
   claim if result and @stage is :settled(memory, _) {
     counts(before.tally, @tally, memory.went_well, custom(before.voices(), memory.way) > 0)
@@ -191,7 +215,8 @@ pub fn Saga.play(edit self, move: Move, luck: Int) -> Bool {
   match (copy @stage, move) {
     (:born(_), :begin(name)) if @name_fault(name) is none => @begin(name, edit rng)
     (:facing(matter), :settle(way)) => @settle(matter, way)
-    (:settled(_, account), :go_on) => @stage = @stage_after(account, edit rng)
+    (:hearing(bequest), :answer(answer)) => @answer(bequest, answer)
+    (:settled(_, account) | :heard(_, account), :go_on) => @stage = @stage_after(account, edit rng)
     (:dead(coming), :bury(forgotten)) if @lineage.can_bury(forgotten) => {
       @bury(forgotten, coming, edit rng)
     }
@@ -201,12 +226,14 @@ pub fn Saga.play(edit self, move: Move, luck: Int) -> Bool {
   true
 }
 
-// Each stage takes one kind of move. Any way can be chosen, and so can any of the three to forget.
+// Each stage takes one kind of move. Any way or answer can be chosen, and so can any of the three
+// to forget.
 spec fn is_allowed(saga: Saga, move: Move) -> Bool {
   ancestors = saga.lineage.ancestors
   match (saga.stage, move) {
     (:born(_), :begin(name)) => saga.name_fault(name) is none
     (:facing(_), :settle(_)) | (:settled(..), :go_on) => true
+    (:hearing(_), :answer(_)) | (:heard(..), :go_on) => true
     (:dead(_), :bury(none)) => ancestors.size < 3
     (:dead(_), :bury(some(number))) => ancestors.size == 3
       and any ancestor in ancestors { ancestor.number == number }
@@ -214,17 +241,24 @@ spec fn is_allowed(saga: Saga, move: Move) -> Bool {
   }
 }
 
-// A life has four matters, and the house leaves after its eighth life. It ends sooner only if it
-// has no kin left, and then it shows the account that took the last of them.
+// A life has four matters and then its hearings, and the house leaves after its eighth life. It
+// ends sooner only if it has no kin left, and then it shows the account that took the last of them.
 spec fn comes_next(before: Saga, after: Saga) -> Bool {
   life = before.lineage.living
   match before.stage {
     :born(_) => after.stage is :facing(_)
     :facing(_) =>
       after.stage is :settled(memory, _) and after.lineage.living.memories.last() == memory
-    :settled(_, account) if after.stores.kin == 0 => after.stage == :died_out(account)
+    :hearing(_) => after.stage is :heard(..)
+    :settled(_, account) | :heard(_, account) if after.stores.kin == 0 =>
+      after.stage == :died_out(account)
     :settled(..) if life.memories.size < 4 => after.stage is :facing(_)
-    :settled(..) => after.stage is :dead(_)
+    :settled(..) | :heard(..) => match before.bequests.first_where(
+      it => it.answer is none and it.maker + 4 == life.number
+    ) {
+      some(bequest) => after.stage == :hearing(bequest)
+      none => after.stage is :dead(_)
+    }
     :dead(_) if life.number >= 8 => after.stage == :departed
     :dead(_) if after.stores.kin == 0 => after.stage is :died_out(_)
     :dead(_) => after.stage is :born(some(_))
@@ -257,7 +291,7 @@ spec fn counts(before: Tally, after: Tally, went_well: Bool, was_heeded: Bool) -
 pub spec fn Saga.keeps_all_of(self, earlier: Saga) -> Bool {
   life = earlier.lineage.living
   (every ancestor in earlier.lineage.ancestors { @lineage.ancestors.has(ancestor) })
-    and (every bequest in earlier.bequests { @bequests.has(bequest) })
+    and (every bequest in earlier.bequests { lives_on(bequest, @bequests) })
     and (@lineage.ancestors.has(life)
       or every memory in life.memories { @lineage.living.memories.has(memory) })
 }
@@ -305,6 +339,19 @@ pub fn matter_at_hand(stage: Stage) -> Matter? {
     :settled(memory, _) => memory.matter
     else => none
   }
+}
+
+// What an answer would do to the stores. The page shows this, and `play` charges it.
+pub fn Saga.account_of_answer(self, bequest: Bequest, answer: Answer) -> Account {
+  spec is_remembered = any ancestor in @lineage.ancestors { ancestor.number == bequest.maker }
+  claim result == reckon(@stores, result.entries)
+  claim if @bequests.has(bequest) {
+    every store: Store {
+      net(result.entries, store) == price_in(store, bequest.legacy, answer, is_remembered)
+    }
+  }
+
+  reckon(@stores, [price(bequest.legacy, answer, testimony(@lineage, bequest) is not none)])
 }
 
 fn Saga.begin(edit self, name: Str, edit rng: Rng) {
@@ -359,10 +406,22 @@ fn Tally.count(edit self, went_well: Bool, was_heeded: Bool) {
   if was_heeded and not went_well { @misled += 1 }
 }
 
+fn Saga.answer(edit self, bequest: Bequest, answer: Answer) {
+  require @stage == :hearing(bequest)
+
+  account = @account_of_answer(bequest, answer)
+  answered = Bequest { ..bequest, answer }
+  @bequests = @bequests.map(it => if it == bequest { answered } else { it })
+  @stores = account.after
+  @stage = :heard(answered, account)
+}
+
 fn Saga.stage_after(self, account: Account, edit rng: Rng) -> Stage {
   if @stores.kin == 0 { return :died_out(account) }
   if @lineage.living.memories.size < matters_in_a_life {
     :facing(chance.next_matter(@lineage, @bequests, edit rng))
+  } else if next_hearing(@bequests, @lineage.living.number) is some(bequest) {
+    :hearing(bequest)
   } else {
     :dead(chance.coming_times(@lineage, edit rng))
   }

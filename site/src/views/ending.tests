@@ -54,6 +54,11 @@ test "eight lives are played to the end, and the founder is remembered through t
       tab.click("Let the years pass")
     }
 
+    while tab.count(css(".answer")) > 0 {
+      tab.click(css(".answer:first-of-type"))
+      tab.click("See the caller off")
+    }
+
     if life <= 3 {
       tab.click("Bury Life {life} under the floor")
     } else {

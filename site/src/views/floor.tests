@@ -124,6 +124,8 @@ test "an answer that another tab has overtaken forgets nobody" {
     other.click("Let the years pass")
   }
 
+  other.click(css(".answer-end"))
+  other.click("See the caller off")
   expect other.is_visible("Forget Ama")
   tab.click("Let the name go")
   expect other.is_visible("Forget Ama")

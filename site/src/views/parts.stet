@@ -1,6 +1,7 @@
 // Small pieces that several parts of the page share.
 import icons { Drawing, Icon }
-import ../rules/stores { Account, Store }
+import ../rules/estate { Kind }
+import ../rules/stores { Account, Store, Stores }
 import ../rules/story { Topic, Way }
 import ../rules/times { Sign, Tide, Times }
 
@@ -20,6 +21,11 @@ pub table way_icon(way: Way) -> Drawing {
   :open   => icons.hand
   :closed => icons.hand_fist
   :joined => icons.handshake
+}
+
+pub table kind_icon(kind: Kind) -> Drawing {
+  :wall       => icons.brick_wall
+  :obligation => icons.link
 }
 
 table sign_icon(sign: Sign) -> Drawing {
@@ -48,7 +54,13 @@ pub fn signed(amount: Int) -> Text {
 }
 
 pub view Amount(store: Store, amount: Int) {
-  <span class="amount" class.loss={amount < 0}>"{signed(amount)} {store.name}"</span>
+  <span class="amount" class.loss={amount < 0}>
+    if amount == 0 { "nothing" } else { "{signed(amount)} {store.name}" }
+  </span>
+}
+
+pub fn levels(stores: Stores) -> Text {
+  Store.all.map(store => "{stores.level(store)} {store.name}").join(", ")
 }
 
 pub view Entries(account: Account) {

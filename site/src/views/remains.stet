@@ -3,7 +3,7 @@ import icons { Icon }
 import ../game
 import ../pictures/stratum { Stratum }
 import ../rules/estate { Bequest }
-import ./parts { Amount, ordinal }
+import ./parts { Amount, kind_icon, ordinal }
 
 pub view Remains() {
   lineage = game.current.lineage
@@ -49,7 +49,7 @@ view Layer(number: Int, left: [Bequest]) {
         for bequest in left {
           entry = bequest.legacy.lasting_entry()
           <li>
-            <Icon name={if bequest.legacy.kind == :wall { icons.brick_wall } else { icons.link }}/>
+            <Icon name={kind_icon(bequest.legacy.kind)}/>
             <span>"{bequest.legacy.title} "</span>
             <small><Amount store={entry.store} amount={entry.amount}/>" each life"</small>
           </li>

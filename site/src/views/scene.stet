@@ -23,7 +23,7 @@ pub view Scene() {
       <House saga={game.current} key={game.current.lineage.forgotten().size}/>
       if stage is :facing(matter) { <Visitor party={matter.story.party}/> }
     </svg>
-    if stage is :born(_) | :facing(_) | :settled(..) {
+    if stage is :born(_) | :facing(_) | :settled(..) | :hearing(_) | :heard(..) {
       <div class="almanac">
         <p class="kicker">"Life {game.living.number} of {lives}"</p>
         <Signs

@@ -4,6 +4,7 @@ import ./birth { Birth }
 import ./dilemma { Dilemma, Outcome }
 import ./ending { ColdHearth, Departure }
 import ./funeral { Funeral }
+import ./hearing { Heard, Hearing }
 
 pub view Tablet() {
   <div class="tablet">
@@ -11,6 +12,8 @@ pub view Tablet() {
       :born(dues) => <Birth dues={dues}/>
       :facing(matter) => <Dilemma matter={matter}/>
       :settled(memory, account) => <Outcome memory={memory} account={account}/>
+      :hearing(bequest) => <Hearing bequest={bequest}/>
+      :heard(bequest, account) => <Heard bequest={bequest} account={account}/>
       :dead(coming) => <Funeral coming={coming}/>
       :departed => <Departure/>
       :died_out(account) => <ColdHearth account={account}/>

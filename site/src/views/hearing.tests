@@ -1,0 +1,105 @@
+import test_tabs { BrowserTab, css }
+import ../fixtures {
+  after_matters, forget, holding, life_ending, open_game, saved_game, stores_shown,
+}
+import ../rules/estate { Answer, Legacy }
+
+with test_tabs
+
+const barley: List<(Int, Legacy)> = [(1, :brick_debt)]
+const wall_and_oath: List<(Int, Legacy)> = [(2, :storeroom), (2, :promised_child)]
+
+fn answers(tab: BrowserTab) -> List<Text> { tab.texts(css(".answer .label, .answer .amount")) }
+
+fn lists(tab: BrowserTab, title: Str) -> Bool {
+  tab.texts(css(".entries li")).any(line => line.contains(title))
+}
+
+test "the founder's oath is heard after the fifth life's matters, and is cheap with a witness" {
+  tab = open_game(after_matters(5, [1, 3, 4], barley, holding(5, 7, 6)))
+  tab.click("Let the years pass")
+  expect tab.texts(css("#telling")) == ["The count of the bricks"]
+  expect tab.texts(css(".at-issue"))
+    == ["Barley to the Aurochs, for their bricks −1 grain each life"]
+  expect tab.texts(css(".witness")) == ["Ama remembers, and bears witness."]
+  expect answers(tab) == ["Pay the oath", "−2 grain", "Put it off", "−3 standing"]
+  tab.click(css(".answer-end"))
+  expect tab.texts(css(".entries li"))
+    == ["Paid with a witness: Barley to the Aurochs, for their bricks −2 grain"]
+  expect stores_shown(tab) == "3, 7, 6"
+  tab.click("See the caller off")
+  forget(tab, "Kira")
+  expect tab.texts(css(".almanac .kicker")) == ["Life 6 of 8"] and not lists(tab, "Barley")
+}
+
+test "with no witness an oath costs six, and what the house lacks is paid in kin" {
+  tab = open_game(life_ending(5, [2, 3, 4], barley, holding(5, 7, 6)))
+  expect tab.texts(css(".witness")) == ["Nobody remembers, so there is no witness."]
+  expect answers(tab) == ["Pay the oath", "−6 grain", "Put it off", "−3 standing"]
+  expect tab.texts(css(".answer .terms")) == [
+    "Leaves 0 grain, 6 kin, 6 standing. It will take no more.",
+    "Leaves 5 grain, 7 kin, 3 standing. It goes on taking, and is paid on leaving.",
+  ]
+  (answer, left) = each(("end", "0, 6, 6"), ("keep", "5, 7, 3"))
+  tab.click(css(".answer-{answer}"))
+  expect stores_shown(tab) == left
+}
+
+test "two hearings come in the order made, outlast a reload, and aren't matters" {
+  before = life_ending(6, [2, 4, 5], wall_and_oath, holding(11, 7, 6))
+  tab = open_game(before)
+  expect tab.texts(css("#telling")) == ["The hollow place"]
+  expect answers(tab) == ["Keep the wall", "nothing", "Give it up", "+3 grain"]
+  tab.click(css(".answer-end"))
+  expect stores_shown(tab) == "12, 7, 6"
+  tab.click("See the caller off")
+  tab.reload()
+  expect tab.texts(css("#telling")) == ["All the weddings at once"]
+  tab.click(css(".answer-end"))
+  expect stores_shown(tab) == "12, 5, 6"
+  tab.click("See the caller off")
+  forget(tab, "Dunu")
+  after = saved_game(tab)
+  expect after.tally == before.tally and after.lineage.ancestors[2] == before.lineage.living
+  expect after.lineage.living.number == 7 and after.lineage.ancestors[2].memories.size == 4
+  expect not lists(tab, "storeroom") and not lists(tab, "Leopard")
+}
+
+test "a double click answers only one hearing" {
+  tab = open_game(after_matters(6, [2, 4, 5], wall_and_oath, holding(11, 7, 6)))
+  answer = each("end", "keep")
+  tab.double_click("Let the years pass")
+  tab.double_click(css(".answer-{answer}"))
+  tab.double_click("See the caller off")
+  expect tab.texts(css("#telling")) == ["All the weddings at once"]
+  expect saved_game(tab).bequests.map(it => it.answer) == [Answer.from_name(answer), none]
+}
+
+fn with_the_wall_kept() -> BrowserTab {
+  tab = open_game(life_ending(6, [3, 4, 5], wall_and_oath, holding(2, 7, 6)))
+  expect answers(tab) == ["Keep the wall", "−3 grain", "Give it up", "nothing"]
+  tab.click(css(".answer-keep"))
+  expect stores_shown(tab) == "0, 6, 6"
+  tab.click("See the caller off")
+  tab
+}
+
+test "a hearing can take the last of the kin, and then there's no funeral" {
+  tab = with_the_wall_kept()
+  expect tab.texts(css(".answer-end .terms")) == ["No kin would be left."]
+  tab.click(css(".answer-end"))
+  tab.click("See the caller off")
+  expect tab.texts(css("#telling")) == ["The hearth goes cold"]
+  expect tab.has_text(css(".dig"), "finds 5 burials, 1 added wall and 1 knotted cord.")
+}
+
+test "a wall that's kept and an oath that's put off are in the heir's dues" {
+  tab = with_the_wall_kept()
+  tab.click(css(".answer-keep"))
+  expect stores_shown(tab) == "0, 6, 3"
+  tab.click("See the caller off")
+  forget(tab, "Dunu")
+  expect tab.texts(css(".almanac .kicker")) == ["Life 7 of 8"]
+  expect lists(tab, "The storeroom wall +1 grain")
+  expect lists(tab, "A child to marry a Leopard −1 kin")
+}
