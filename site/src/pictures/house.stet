@@ -16,7 +16,7 @@ pub view House(saga: Saga) {
     for i in 0..saga.stores.standing { <Handprint x={284 + i * 16} y={304 + i % 2 * 5}/> }
     <Oven is_lit={is_lived_in}/>
     if is_lived_in { <Ladder/> }
-    if saga.stage is :facing(_) { <Breaths ancestors={saga.lineage.ancestors}/> }
+    <Breaths saga={saga}/>
     if is_lived_in {
       for i in 0..saga.stores.grain { <Jar x={490 + i % 3 * 23} y={480 - i / 3 * 28}/> }
       for i in 0..saga.stores.kin { <Relative place={i}/> }
@@ -48,8 +48,8 @@ view Procession(kin: Int) {
 }
 
 // The voices of the dead rise through the floor.
-view Breaths(ancestors: [Life]) {
-  for i, ancestor in ancestors {
+view Breaths(saga: Saga) {
+  for i, ancestor in saga.lineage.ancestors if saga.is_speaking(ancestor.number) {
     <path
       class="breath life-{ancestor.number}"
       d="M{280 + i * 24} 480 q-12 -20 0 -40 t0 -40 t0 -40"

@@ -5,7 +5,7 @@ import unicode
 import ./chance
 import ./counsel { Advice, counsel, custom, is_true_to }
 import ./estate { Answer, Bequest, dues }
-import ./hearing { next_hearing, price, price_in, testimony }
+import ./hearing { Testimony, is_makers_own, next_hearing, price, price_in, testimony }
 import ./lineage { Lineage, Memory, name_key }
 import ./matter { Matter }
 import ./plausible { fits_hearings, fits_life, fits_stores, rings_true }
@@ -339,6 +339,31 @@ pub fn matter_at_hand(stage: Stage) -> Matter? {
     :settled(memory, _) => memory.matter
     else => none
   }
+}
+
+// What's said from under the floor at a hearing, before and after the answer.
+pub fn Saga.witness(self) -> Testimony? {
+  // The maker speaks just if they're remembered, and nobody bears witness at any other time.
+  claim if bequest_at_hand(@stage) is some(bequest) {
+    (result is none) == @lineage.has_forgotten(bequest.maker)
+      and if result is some(told) { is_makers_own(@lineage, bequest, told) }
+  } else {
+    result is none
+  }
+
+  testimony(@lineage, try bequest_at_hand(@stage))
+}
+
+pub fn bequest_at_hand(stage: Stage) -> Bequest? {
+  match stage {
+    :hearing(bequest) | :heard(bequest, _) => bequest
+    else => none
+  }
+}
+
+// Whether this ancestor is speaking to a choice that's still to be made.
+pub fn Saga.is_speaking(self, number: Int) -> Bool {
+  @stage is :facing(_) or (@stage is :hearing(_) and @witness()?.speaker == number)
 }
 
 // What an answer would do to the stores. The page shows this, and `play` charges it.

@@ -6,7 +6,7 @@ import ../pictures/bones { Bones }
 import ../rules/counsel { Advice, Echo }
 import ../rules/lineage { Life, most_remembered }
 import ../rules/matter { Matter }
-import ../rules/saga { lives, matter_at_hand }
+import ../rules/saga { bequest_at_hand, lives, matter_at_hand }
 import ./lessons { Lessons }
 import ./parts { Signs, ordinal, way_icon }
 
@@ -40,7 +40,10 @@ view Grave(ancestor: Life) {
     else => game.living.times
   }
 
-  <article class="grave life-{ancestor.number}" class.speaking={game.current.stage is :facing(_)}>
+  <article
+    class="grave life-{ancestor.number}"
+    class.speaking={game.current.is_speaking(ancestor.number)}
+  >
     <header>
       <svg viewBox="0 0 120 80" aria-hidden="true">
         <ellipse class="pit" cx="60" cy="41" rx="57" ry="36"/>
@@ -49,7 +52,14 @@ view Grave(ancestor: Life) {
       <h3>{ancestor.name}" "<small>"the {ordinal(ancestor.number)} life"</small></h3>
       <Signs times={ancestor.times} beside={@times} aria-label="The times of {ancestor.name}"/>
     </header>
-    if @advice is some(advice) { <Voice advice={advice}/> } else { <Lessons life={ancestor}/> }
+    if @advice is some(advice) {
+      <Voice advice={advice}/>
+    } else if game.current.witness() is some(told) and told.speaker == ancestor.number {
+      <blockquote>"“{told.memory.telling()}”"</blockquote>
+      <p class="verdict">"I was there, and I bear witness."</p>
+    } else if bequest_at_hand(game.current.stage) is none {
+      <Lessons life={ancestor}/>
+    }
     if game.current.stage is :dead(_) and game.current.lineage.is_full() {
       <button type="button" class="forget" on.click={ask_to_forget(ancestor)}>
         "Forget {ancestor.name}"

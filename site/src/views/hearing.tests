@@ -32,6 +32,40 @@ test "the founder's oath is heard after the fifth life's matters, and is cheap w
   expect tab.texts(css(".almanac .kicker")) == ["Life 6 of 8"] and not lists(tab, "Barley")
 }
 
+test "only the maker speaks, before the answer and after it" {
+  tab = open_game(life_ending(5, [1, 3, 4], barley, holding(5, 7, 6)))
+  told: List<Text> = [
+    "“When I had to raise our first wall beside the Leopards, I took the Aurochs' dry bricks and swore to pay. Ours would never have dried in that rain. We had a roof before anyone.”",
+    "I was there, and I bear witness.",
+  ]
+  expect tab.count(css(".speaking, .breath")) == 2
+  expect tab.count(css(".speaking.life-1, .breath.life-1")) == 2
+  expect tab.texts(css(".grave.life-1 > :not(header)")) == told
+  expect tab.texts(css(".grave > :not(header)")) == told
+  tab.click(css(".answer-keep"))
+  expect tab.texts(css(".grave > :not(header)")) == told
+}
+
+test "a forgotten maker's name and words are nowhere at the hearing" {
+  is_remembered = each(true, false)
+  graves = if is_remembered { [1, 3, 4] } else { [2, 3, 4] }
+  tab = open_game(life_ending(5, graves, barley, holding(5, 7, 6)))
+  for words in ["Ama", "raise our first wall", "swore to pay", "We had a roof"] {
+    expect tab.screen().contains(words) == is_remembered
+  }
+
+  expect (tab.count(css(".grave > :not(header), .speaking, .breath")) > 0) == is_remembered
+}
+
+test "each of the fourteen has its caller in the picture, and its own memory told" {
+  legacy = Legacy.all[each(0..14)]
+  saga = life_ending(6, [2, 4, 5], [(2, legacy)], holding(5, 7, 6))
+  tab = open_game(saga)
+  expect tab.texts(css("#telling")) == [call_about(legacy).title]
+  expect tab.count(css(".visitor.{call_about(legacy).caller.name}")) == 1
+  expect tab.texts(css("blockquote")) == ["“{saga.lineage.ancestors[0].memories[0].telling()}”"]
+}
+
 test "with no witness an oath costs six, and what the house lacks is paid in kin" {
   tab = open_game(life_ending(5, [2, 3, 4], barley, holding(5, 7, 6)))
   expect tab.texts(css(".witness")) == ["Nobody remembers, so there is no witness."]

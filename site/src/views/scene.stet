@@ -4,6 +4,7 @@ import ../pictures/house { House }
 import ../pictures/land { Land }
 import ../pictures/people { Visitor }
 import ../rules/saga { lives }
+import ../stories/callers { call_about }
 import ./parts { Signs }
 
 pub view Scene() {
@@ -22,6 +23,9 @@ pub view Scene() {
       // The key changes at each rebuilding, so that the new house is seen to rise.
       <House saga={game.current} key={game.current.lineage.forgotten().size}/>
       if stage is :facing(matter) { <Visitor party={matter.story.party}/> }
+      if stage is :hearing(bequest) | :heard(bequest, _) {
+        <Visitor party={call_about(bequest.legacy).caller}/>
+      }
     </svg>
     if stage is :born(_) | :facing(_) | :settled(..) | :hearing(_) | :heard(..) {
       <div class="almanac">
