@@ -16,7 +16,7 @@ claim before game.start_over(_) { dialog.confirm returned true }
 // However a save comes about, it takes nothing from a game that's still going without a yes.
 claim before game.save(shown, next) {
   dialog.confirm returned true
-    or (shown.stage is :departed | :died_out(_))
+    or (shown.stage is :left(_) | :departed | :died_out(_))
     or next.keeps_all_of(shown)
 }
 

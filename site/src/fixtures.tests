@@ -124,6 +124,14 @@ pub fn life_ending(life: Int, graves: [Int], left: [(Int, Legacy)], stores: Stor
   saga
 }
 
+// Sef's funeral, over the graves of Eshi, Ilka and Oren. Four things are still open.
+pub fn last_funeral(stores: Stores) -> Saga {
+  left: List<(Int, Legacy)> = [
+    (1, :brick_debt), (5, :buttress), (6, :leopard_roof), (8, :drying_wall),
+  ]
+  life_ending(8, [5, 6, 7], left, stores)
+}
+
 pub fn stores_shown(tab: BrowserTab) -> Text { tab.texts(css(".store b")).join(", ") }
 
 pub fn saved_game(tab: BrowserTab) -> Saga {

@@ -27,7 +27,7 @@ pub view House(saga: Saga) {
       }
     }
   </g>
-  if saga.stage == :departed { <Procession kin={saga.stores.kin}/> }
+  if saga.stage.has_lasted() { <Procession kin={saga.stores.kin}/> }
 }
 
 // Those who are left go off across the roofs, with the ladder over their heads.

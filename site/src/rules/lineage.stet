@@ -94,6 +94,12 @@ pub fn Lineage.can_bury(self, forgotten: Int?) -> Bool {
   }
 }
 
+// Whether this life will be among the names once the living one has been buried.
+pub fn Lineage.will_remember(self, number: Int, forgotten: Int?) -> Bool {
+  number == @living.number
+    or (number != forgotten and @ancestors.any(ancestor => ancestor.number == number))
+}
+
 // Makes an ancestor of the one who was living, and begins the next life.
 pub fn Lineage.bury(edit self, forgotten: Int?, heir: Str, times: Times) {
   require @can_bury(forgotten) and @living.number < Int.max_value()

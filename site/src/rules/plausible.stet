@@ -4,7 +4,7 @@ import ./chance
 import ./estate { Bequest }
 import ./hearing { lives_until_heard, next_hearing }
 import ./lineage { Life }
-import ./saga { Stage, longest_name, matters_in_a_life }
+import ./saga { Stage, lives, longest_name, matters_in_a_life }
 import ./stores { Stores }
 
 // Each stage comes at its own point in a life.
@@ -16,7 +16,7 @@ pub spec fn fits_life(stage: Stage, life: Life) -> Bool {
     :settled(memory, _) => matters <= matters_in_a_life and life.memories.last() == memory
     :hearing(_) | :heard(..) => matters == matters_in_a_life
     :dead(coming) => matters == matters_in_a_life and chance.can_follow(life, coming)
-    :departed => matters == 0
+    :left(_) | :departed => matters == 0
     :died_out(_) => matters <= matters_in_a_life
   }
 }
@@ -25,16 +25,24 @@ pub spec fn fits_life(stage: Stage, life: Life) -> Bool {
 pub spec fn fits_stores(stage: Stage, stores: Stores) -> Bool {
   match stage {
     :born(none) => stores == Stores {}
-    :born(some(account)) => account.adds_up() and stores == account.after and stores.kin > 0
+    :born(some(account)) | :left(account) =>
+      account.adds_up() and stores == account.after and stores.kin > 0
     :settled(_, account) | :heard(_, account) => account.adds_up() and stores == account.after
     :died_out(account) => account.adds_up() and stores == account.after and stores.kin == 0
     :facing(_) | :hearing(_) | :dead(_) | :departed => stores.kin > 0
   }
 }
 
-// Nothing is answered before its hearing, and the hearing on show is one of this life's. One that's
-// past may have no answer, if the game was saved before there were hearings.
+// Nothing is answered before its hearing, the hearing on show is one of this life's, and leaving
+// ends everything. A hearing that's past may have no answer, if the game was saved before there
+// were any.
 pub spec fn fits_hearings(stage: Stage, bequests: [Bequest], life: Int) -> Bool {
+  if life > lives {
+    return every bequest in bequests {
+      if stage == :departed { bequest.answer is none } else { bequest.answer == :end }
+    }
+  }
+
   reached = if stage is :born(_) | :facing(_) | :settled(..) { life - 1 } else { life }
   (every bequest in bequests {
     bequest.answer is none or bequest.maker + lives_until_heard <= reached

@@ -1,6 +1,6 @@
 import json
 import random
-import ../fixtures { Draft, as_dunu, dry, dry_and_crowded, hardest }
+import ../fixtures { Draft, as_dunu, dry, dry_and_crowded, hardest, life_ending }
 import ./matter { Matter }
 import ./players { Player, play_out, play_until }
 import ./saga { Saga }
@@ -45,13 +45,32 @@ const fifth_life: Str = embed "golden/fifth_life.json"
 test "a game that was saved before these rules were checked can be played to its end" {
   saga = json.try_decode<Saga>(fifth_life) else panic("it should be read")
   expect saga.lineage.forgotten() == [3] and saga.tally.settled == 18
-  expect play_until(:seer, 0, _ => false, from: saga).stage == :departed
+  expect play_until(:seer, 0, _ => false, from: saga).stage is :left(_)
 }
 
 test "a house can't have left before its eighth burial, or stay after it" {
   expect is_refused(Saga(), (edit it) => it.stage = :departed)
   expect is_refused(born(), (edit it) => it.stage = :departed)
   expect is_refused(play_out(:seer, 0), (edit it) => it.stage = :facing(:empty_basket))
+}
+
+test "nothing can be answered before its hearing, or be left open on leaving" {
+  expect is_refused(born(), (edit it) => it.bequests[0].answer = :end)
+  expect is_refused(dead(), (edit it) => it.bequests[0].answer = :keep)
+  expect is_refused(play_out(:seer, 0), (edit it) => it.bequests[0].answer = :keep)
+  expect is_refused(play_out(:seer, 0), (edit it) => it.stage = :departed)
+}
+
+test "a hearing can't come out of turn, or twice" {
+  saga = life_ending(6, [2, 4, 5], [(1, :own_wall), (2, :storeroom), (2, :seed_debt)], Stores {})
+  for other in [0, 2] {
+    expect is_refused(saga, (edit it) => it.stage = :hearing(it.bequests[other]))
+  }
+
+  expect is_refused(saga, (edit it) => {
+    it.bequests[1].answer = :keep
+    it.stage = :hearing(it.bequests[1])
+  })
 }
 
 test "an oath can't have been made by a life that's yet to come, or by nobody" {

@@ -18,7 +18,7 @@ pub fn Player.move(self, saga: Saga, edit rng: Rng) -> Move? {
     :settled(..) | :heard(..) => :go_on
     :dead(_) if saga.lineage.is_full() => :bury(saga.lineage.ancestors[rng.below(3)].number)
     :dead(_) => :bury(none)
-    :departed | :died_out(_) => none
+    :left(_) | :departed | :died_out(_) => none
   }
 }
 

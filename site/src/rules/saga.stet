@@ -27,18 +27,22 @@ pub type Stage =
   | hearing(Bequest)
   | heard(Bequest, Account)
   | dead(coming: Times)
+  | left(Account)
+  // Only a game that was finished before leaving had an account ends like this. No move leads here.
   | departed
   | died_out(Account)
 
 pub Stage is Json
 
-pub fn Stage.is_over(self) -> Bool { self is :departed | :died_out(_) }
+pub fn Stage.has_lasted(self) -> Bool { self is :left(_) | :departed }
+
+pub fn Stage.is_over(self) -> Bool { @has_lasted() or self is :died_out(_) }
 
 // The gains and losses that led to this stage, if it lists any.
 spec fn Stage.account(self) -> Account? {
   match self {
     :born(account) => account
-    :settled(_, account) | :heard(_, account) | :died_out(account) => account
+    :settled(_, account) | :heard(_, account) | :left(account) | :died_out(account) => account
     :facing(_) | :hearing(_) | :dead(_) | :departed => none
   }
 }
@@ -58,7 +62,7 @@ pub type Saga {
   // Every move is proved to keep these, and a saved game that breaks one isn't read.
   // The house leaves when its last life has been buried, and no sooner.
   claim @lineage.living.number <= lives + 1
-  claim (@stage == :departed) == (@lineage.living.number == lives + 1)
+  claim if @lineage.living.number == lives + 1 { @stage.is_over() } else { not @stage.has_lasted() }
   // Nobody dies without something to tell, so every ancestor has advice to give.
   claim every ancestor in @lineage.ancestors { ancestor.memories.size == matters_in_a_life }
   claim fits_life(@stage, @lineage.living)
@@ -167,24 +171,26 @@ pub fn Saga.play(edit self, move: Move, luck: Int) -> Bool {
   claim move is :bury(some(_)) or @keeps_all_of(before)
 
   // A wall or an obligation comes only from a choice that promised it, and is changed only by the
-  // answer at its own hearing.
+  // answer at its own hearing, or by leaving, which ends them all.
+  spec leaves = result and move is :bury(_) and life.number == lives
   claim @bequests == match (before.stage, move) {
     (:facing(matter), :settle(way)) if matter.story.choice(way).leaves is some(legacy) =>
       before.bequests + [Bequest { legacy, maker: life.number }]
     (:hearing(heard), :answer(answer)) =>
       before.bequests.map(it => if it == heard { Bequest { ..it, answer } } else { it })
+    _ if leaves => before.bequests.map(it => Bequest { ..it, answer: :end })
     else => before.bequests
   }
 
   // The stores change only by an account that the player is shown. There's one for each matter, one
-  // for each hearing, and one for each new life, in which all that still holds counts, whoever has
-  // just been forgotten.
+  // for each hearing, one for leaving, and one for each new life, in which all that still holds
+  // counts, whoever has just been forgotten.
   spec begins_a_life = result and move is :bury(_) and life.number < lives
   claim if begins_a_life {
     @stage.account() == reckon(before.stores, dues(before.bequests, @lineage.living.times))
   }
 
-  claim if begins_a_life or (result and move is :settle(_) | :answer(_)) {
+  claim if result and move is :settle(_) | :answer(_) | :bury(_) {
     @stage.account() is some(account)
       and account == reckon(before.stores, account.entries)
       and @stores == account.after
@@ -202,6 +208,20 @@ pub fn Saga.play(edit self, move: Move, luck: Int) -> Bool {
   // An answer costs what it was shown to cost.
   claim if (before.stage, move) is (:hearing(bequest), :answer(answer)) {
     @stage == :heard(Bequest { ..bequest, answer }, before.account_of_answer(bequest, answer))
+  }
+
+  // Leaving costs what it was shown to cost. That's the price of ending all that still holds, with
+  // the three who are carried as witnesses.
+  claim if leaves and move is :bury(forgotten) {
+    @stage.account() == before.account_of_leaving(forgotten)
+  }
+
+  claim if leaves and @stage.account() is some(account) {
+    every store: Store {
+      net(account.entries, store) == before.bequests
+        .filter(it => it.answer != :end)
+        .sum(it => price_in(store, it.legacy, :end, not @lineage.has_forgotten(it.maker)))
+    }
   }
 
   // The tally that's shown at the end counts what really happened.
@@ -259,10 +279,10 @@ spec fn comes_next(before: Saga, after: Saga) -> Bool {
       some(bequest) => after.stage == :hearing(bequest)
       none => after.stage is :dead(_)
     }
-    :dead(_) if life.number >= 8 => after.stage == :departed
     :dead(_) if after.stores.kin == 0 => after.stage is :died_out(_)
+    :dead(_) if life.number >= 8 => after.stage is :left(_)
     :dead(_) => after.stage is :born(some(_))
-    :departed | :died_out(_) => false
+    :left(_) | :departed | :died_out(_) => false
   }
 }
 
@@ -379,6 +399,14 @@ pub fn Saga.account_of_answer(self, bequest: Bequest, answer: Answer) -> Account
   reckon(@stores, [price(bequest.legacy, answer, testimony(@lineage, bequest) is not none)])
 }
 
+// What leaving would do to the stores, if this ancestor were forgotten at the last funeral.
+pub fn Saga.account_of_leaving(self, forgotten: Int?) -> Account {
+  entries = @bequests
+    .filter(bequest => bequest.holds())
+    .map(bequest => price(bequest.legacy, :end, @lineage.will_remember(bequest.maker, forgotten)))
+  reckon(@stores, entries)
+}
+
 fn Saga.begin(edit self, name: Str, edit rng: Rng) {
   require @stage is :born(_) and @name_fault(name) is none
 
@@ -455,13 +483,24 @@ fn Saga.stage_after(self, account: Account, edit rng: Rng) -> Stage {
 fn Saga.bury(edit self, forgotten: Int?, coming: Times, edit rng: Rng) {
   require @stage == :dead(coming) and @lineage.can_bury(forgotten)
 
-  @lineage.bury(forgotten, chance.heir_name(@lineage, edit rng), coming)
-  if @lineage.living.number > lives {
-    @stage = :departed
-    return
+  is_leaving = @lineage.living.number == lives
+  account = if is_leaving {
+    @account_of_leaving(forgotten)
+  } else {
+    reckon(@stores, dues(@bequests, coming))
   }
 
-  account = reckon(@stores, dues(@bequests, coming))
+  @lineage.bury(forgotten, chance.heir_name(@lineage, edit rng), coming)
+  if is_leaving {
+    @bequests = @bequests.map(bequest => Bequest { ..bequest, answer: :end })
+  }
+
   @stores = account.after
-  @stage = if @stores.kin == 0 { :died_out(account) } else { :born(account) }
+  @stage = if @stores.kin == 0 {
+    :died_out(account)
+  } else if is_leaving {
+    :left(account)
+  } else {
+    :born(account)
+  }
 }

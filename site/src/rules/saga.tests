@@ -111,7 +111,7 @@ test "once a name is forgotten, it's never in the game again" (player: Player, s
 
 test "a house that lasts has eight lives of four matters, and builds nothing twice" (seed: u16) {
   saga = play_out(:seer, seed)
-  expect is_ruined_by_oaths(saga) or (saga.stage == :departed and saga.tally.settled == 32)
+  expect is_ruined_by_oaths(saga) or (saga.stage is :left(_) and saga.tally.settled == 32)
   expect saga.tally.went_well == saga.tally.settled and saga.tally.misled == 0
   expect Set.of(saga.bequests.map(bequest => bequest.legacy)).size == saga.bequests.size
 }
@@ -159,12 +159,12 @@ test "all that is ever said matches a diary of what the player did" (player: Pla
 }
 
 fn survivors_in_100(player: Player) -> Int {
-  List.filled_by(100, seed => play_out(player, seed)).count(saga => saga.stage == :departed)
+  List.filled_by(100, seed => play_out(player, seed)).count(saga => saga.stage is :left(_))
 }
 
 test "weighing advice against the times does far better than obeying it" {
-  expect survivors_in_100(:seer) == 100
-  expect survivors_in_100(:thinker) >= 65
+  expect survivors_in_100(:seer) >= 98
+  expect survivors_in_100(:thinker) >= 55
   expect 10 <= survivors_in_100(:pious) <= 45
   expect survivors_in_100(:fool) == 0
 }

@@ -4,7 +4,7 @@ import ../rules/estate { Kind }
 import ../rules/stores { Account, Stores }
 import ./parts { Entries }
 
-pub view Departure() {
+pub view Departure(leaving: Account?) {
   names = game.current.lineage.ancestors.map(ancestor => ancestor.name)
 
   <section class="telling">
@@ -16,6 +16,7 @@ pub view Departure() {
       <strong>{names.join(", ")}</strong>
       "."
     </p>
+    if leaving is some(account) { <Entries account={account}/> }
     <Reckoning/>
   </section>
   <PlayAgain/>

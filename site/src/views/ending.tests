@@ -1,5 +1,5 @@
 import test_tabs { css, open_tab }
-import ../fixtures { hardest, open_as_dunu }
+import ../fixtures { forget, hardest, holding, last_funeral, open_as_dunu, open_game, stores_shown }
 import ../rules/matter { Matter }
 import ../rules/story { Way }
 
@@ -86,4 +86,39 @@ test "the dig counts a wall that was built in the last life" {
   tab.click(css(".way-closed"))
   tab.click("Let the years pass")
   expect tab.has_text(css(".dig"), "finds 3 burials, 2 added walls and 1 knotted cord.")
+}
+
+test "leaving settles all that's open, with the three who are carried as witnesses" {
+  (name, left, ending) = each(
+    ("Oren", "4, 9, 6", "A good house, with jars to carry"),
+    ("Eshi", "1, 9, 6", "A thin house, but a living one"),
+    ("Ilka", "4, 9, 2", "A thin house, but a living one"),
+  )
+  tab = open_game(last_funeral(holding(4, 9, 8)))
+  forget(tab, name)
+  expect stores_shown(tab) == left and tab.texts(css("#telling")) == [ending]
+  expect tab.has_text(css(".dig"), "finds 8 burials, 2 added walls and 2 knotted cords.")
+}
+
+test "leaving is one listed account" {
+  tab = open_game(last_funeral(holding(4, 9, 8)))
+  forget(tab, "Eshi")
+  expect tab.texts(css(".entries li")) == [
+    "Paid with no witness: Barley to the Aurochs, for their bricks −6 grain",
+    "Given up with no witness: The buttress nothing",
+    "Paid with a witness: Sweeping the Leopards' roof −2 standing",
+    "Given up with a witness: The drying wall +3 grain",
+  ]
+}
+
+test "a poor house lasts or goes cold on leaving, by whom it forgets" {
+  (name, left, ending) = each(
+    ("Oren", "0, 1, 0", "A thin house, but a living one"),
+    ("Ilka", "0, 0, 0", "The hearth goes cold"),
+  )
+  tab = open_game(last_funeral(holding(0, 2, 1)))
+  forget(tab, name)
+  tab.reload()
+  expect stores_shown(tab) == left and tab.texts(css("#telling")) == [ending]
+  expect tab.has_text(css(".dig"), "finds 8 burials")
 }

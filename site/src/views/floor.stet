@@ -36,7 +36,7 @@ view Grave(ancestor: Life) {
   // An ancestor's times are compared with those of whoever they will advise next.
   live times = match game.current.stage {
     :dead(coming) if game.living.number < lives => coming
-    :dead(_) | :departed | :died_out(_) => ancestor.times
+    :dead(_) | :left(_) | :departed | :died_out(_) => ancestor.times
     else => game.living.times
   }
 

@@ -15,7 +15,7 @@ pub view Scene() {
     class="scene"
     class.dry={times.is_dry}
     class.night={stage is :dead(_) | :died_out(_)}
-    class.dawn={stage == :departed}
+    class.dawn={stage.has_lasted()}
   >
     <svg viewBox="0 0 700 480" role="img" aria-label="The house, cut open, between its neighbors">
       <g class="outdoors"><Land times={times}/></g>

@@ -15,7 +15,8 @@ pub view Tablet() {
       :hearing(bequest) => <Hearing bequest={bequest}/>
       :heard(bequest, account) => <Heard bequest={bequest} account={account}/>
       :dead(coming) => <Funeral coming={coming}/>
-      :departed => <Departure/>
+      :left(account) => <Departure leaving={account}/>
+      :departed => <Departure leaving={none}/>
       :died_out(account) => <ColdHearth account={account}/>
     }
   </div>

@@ -1,0 +1,54 @@
+// Games that were saved before there were hearings. Those in rules/golden are that build's own.
+import json
+import test_tabs { css }
+import ./fixtures { Draft, after_matters, forget, holding, open_saved, saved_game, stores_shown }
+import ./rules/players { play_until }
+import ./rules/times { Times }
+
+with test_tabs
+
+const seventh_life: Str = embed "rules/golden/seventh_life.json"
+const departed: Str = embed "rules/golden/departed.json"
+
+test "an older game hears what's still to come, and leaving settles what was missed" {
+  tab = open_saved(seventh_life)
+  expect stores_shown(tab) == "3, 10, 0"
+  expect tab.texts(css(".grave h3"))
+    == ["Ama the first life", "Eshi the second life", "Nesh the sixth life"]
+
+  var saga = saved_game(tab), heard = List<(Int, Int)>()
+  while not saga.stage.is_over() {
+    if saga.stage is :hearing(bequest) { heard.push((bequest.maker, saga.lineage.living.number)) }
+    before = copy saga
+    saga = play_until(:seer, 0, it => it != before, from: before)
+  }
+
+  expect heard == [(3, 7)]
+  :left(account) = saga.stage else panic("the house should last")
+  expect account.entries[0].reason == "Paid with a witness: Barley to the Aurochs, for their bricks"
+  expect account.entries[0].amount == -2 and not saga.lineage.has_forgotten(1)
+}
+
+test "an older game that's already at the funeral has missed that life's hearing" {
+  saga = after_matters(5, [1, 3, 4], [(1, :brick_debt)], holding(5, 7, 6))
+  var draft = json.decode<Draft>(json.encode(saga))
+  draft.stage = :dead(Times {})
+  tab = open_saved(json.encode(draft))
+  forget(tab, "Kira")
+  expect tab.texts(css(".entries li")) == ["Barley to the Aurochs, for their bricks −1 grain"]
+  later = play_until(:seer, 0, it => it.stage is :hearing(_), from: saved_game(tab))
+  expect later.stage is :left(_)
+}
+
+test "an older game that was finished stays as it ended" {
+  tab = open_saved(departed)
+  expect stores_shown(tab) == "6, 8, 1"
+  expect tab.texts(css("#telling")) == ["A thin house, but a living one"]
+  expect tab.count(css(".entries")) == 0 and tab.count(css(".procession")) == 1
+  expect tab.texts(css(".layer li")) == [
+    "Sweeping the Leopards' roof −1 standing each life",
+    "Barley to the Aurochs, for their bricks −1 grain each life",
+  ]
+  tab.click("Found another house")
+  expect tab.texts(css("#telling")) == ["A town with no streets"]
+}
