@@ -77,7 +77,7 @@ That isn't a replay, since nothing is kept of the forgotten. An edit that agrees
 - That no button changes a game that its tab wasn't showing, and that a yes counts only for the game that it was asked about. The tab catches up instead. If the newer save is one that it can't read, it plays on, and keeps that text under "saga.unread". A browser has no lock on its storage, so one of two saves within a few milliseconds may still be lost.
 - That a forgotten name and its memories are gone from the page and from the saved text, and that the name isn't suggested again.
 - The odds of each matter, which of two equally like memories is recalled, and the rules for names.
-- The balance. In 100 simulated games each, a player who weighs advice against the times lasts in at least 70, and one who simply obeys it in at most 45. Even one whose every matter goes well can be ruined by oaths, though very seldom.
+- The balance. Measured over 10,000 simulated games each, a player who weighs advice against the times lasts about 71 games in 100 by keeping their witnesses, 63 by forgetting at random, and 54 by forgetting their witnesses. Forgetting at random, one who simply obeys the advice lasts 18, and one whose every matter goes well lasts 98, since oaths can still ruin them. All of these pay an oath unless that takes the last of the kin, and keep a wall only if it has a witness. The tests repeat this on 100 or 500 games.
 
 Nothing checks that each story's prose suits the times that it depends on.
 

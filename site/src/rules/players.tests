@@ -10,16 +10,28 @@ import ./story { Way }
 // that still fits the times, and the pious one follows all of it.
 pub type Player = seer | thinker | pious | careless | fool
 
-pub fn Player.move(self, saga: Saga, edit rng: Rng) -> Move? {
+// Whether a player forgets whoever has the least left to witness, or whoever has the most.
+pub type Forgetting = at_random | keeping_witnesses | losing_witnesses
+
+pub fn Player.move(self, saga: Saga, edit rng: Rng, forgetting: Forgetting = :at_random) -> Move? {
   match saga.stage {
     :born(_) => :begin(saga.lineage.living.name)
     :facing(matter) => :settle(@way(saga, matter, edit rng))
     :hearing(bequest) => :answer(@answer(saga, bequest, edit rng))
     :settled(..) | :heard(..) => :go_on
-    :dead(_) if saga.lineage.is_full() => :bury(saga.lineage.ancestors[rng.below(3)].number)
+    :dead(_) if saga.lineage.is_full() => :bury(forgetting.whom(saga, edit rng))
     :dead(_) => :bury(none)
     :left(_) | :departed | :died_out(_) => none
   }
+}
+
+fn Forgetting.whom(self, saga: Saga, edit rng: Rng) -> Int {
+  var numbers = saga.lineage.ancestors.map(ancestor => ancestor.number)
+  if self == :at_random { return numbers[rng.below(3)] }
+
+  rng.shuffle(edit numbers)
+  numbers.sort_by(number => saga.bequests.count(it => it.maker == number and it.holds()))
+  if self == :keeping_witnesses { numbers[0] } else { numbers[2] }
 }
 
 fn Player.way(self, saga: Saga, matter: Matter, edit rng: Rng) -> Way {
@@ -64,10 +76,11 @@ pub fn play_until(
   seed: Int,
   is_done: fn(Saga) -> Bool,
   from: Saga = Saga(),
+  forgetting: Forgetting = :at_random,
 ) -> Saga {
   var saga = from, rng = random.new(seed)
   while not is_done(saga) {
-    move = player.move(saga, edit rng) else break
+    move = player.move(saga, edit rng, forgetting: forgetting) else break
     expect saga.play(move, rng.below(1_000_000))
   }
 

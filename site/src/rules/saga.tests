@@ -1,6 +1,6 @@
 import json
 import random
-import ./players { Player, play_out, play_until }
+import ./players { Forgetting, Player, play_out, play_until }
 
 fn at_first_wall() -> Saga {
   var saga = Saga()
@@ -158,13 +158,21 @@ test "all that is ever said matches a diary of what the player did" (player: Pla
   }
 }
 
-fn survivors_in_100(player: Player) -> Int {
-  List.filled_by(100, seed => play_out(player, seed)).count(saga => saga.stage is :left(_))
+fn survivors(player: Player, forgetting: Forgetting, games: Int = 100) -> Int {
+  List
+    .filled_by(games, seed => play_until(player, seed, _ => false, forgetting: forgetting))
+    .count(saga => saga.stage is :left(_))
 }
 
 test "weighing advice against the times does far better than obeying it" {
-  expect survivors_in_100(:seer) >= 98
-  expect survivors_in_100(:thinker) >= 55
-  expect 10 <= survivors_in_100(:pious) <= 45
-  expect survivors_in_100(:fool) == 0
+  expect survivors(:seer, :at_random) >= 98
+  expect survivors(:thinker, :at_random) >= 55
+  expect 10 <= survivors(:pious, :at_random) <= 25
+  expect survivors(:fool, :at_random) == 0
+}
+
+test "keeping witnesses does better than forgetting them" {
+  set_time_limit(120s)
+  expect 335 <= survivors(:thinker, :keeping_witnesses, games: 500) <= 375
+  expect 250 <= survivors(:thinker, :losing_witnesses, games: 500) <= 290
 }
