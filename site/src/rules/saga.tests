@@ -1,5 +1,6 @@
 import json
 import random
+import ../fixtures { holding, life_ending }
 import ./players { Forgetting, Player, play_out, play_until }
 
 fn at_first_wall() -> Saga {
@@ -126,6 +127,25 @@ fn is_ruined_by_oaths(saga: Saga) -> Bool {
 test "oaths can ruin a house in which every matter went well" {
   saga = play_out(:seer, 662)
   expect is_ruined_by_oaths(saga) and saga.tally.settled == 28 and saga.tally.went_well == 28
+}
+
+test "an oath that's put off takes in each later life, isn't heard again, and is paid on leaving" {
+  var saga = life_ending(5, [2, 3, 4], [(1, :brick_debt)], holding(5, 7, 6))
+  expect saga.play(:answer(:keep), 0) and not saga.play(:answer(:end), 0)
+  var taken = List<Int>()
+  for life in 6..=9 {
+    saga = play_until(
+      :seer,
+      1,
+      it => it.stage is :hearing(_) or it.lineage.living.number == life,
+      from: saga,
+    )
+    :born(some(account)) | :left(account) = saga.stage else panic("the house should go on")
+    expect account.entries[0].reason.contains("Barley") and account.entries[0].store == :grain
+    taken.push(account.entries[0].amount)
+  }
+
+  expect taken == [-1, -1, -1, -6]
 }
 
 test "a game ends early only when no kin are left" (player: Player, seed: u16) {
