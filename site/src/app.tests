@@ -1,6 +1,7 @@
 import json
 import test_tabs { BrowserTab, css, open_tab }
 import ./fixtures { Draft, as_dunu, hardest, life_ending, open_as_dunu, open_game, open_saved }
+import ./rules/lineage { Life }
 import ./rules/players { play_out, play_until }
 import ./rules/saga { Saga, longest_name }
 import ./rules/stores { Stores }
@@ -317,6 +318,22 @@ test "an oath shows its terms, is named as what will outlast you, and moves the 
     style = tab.attribute(css(".store:nth-child({place + 1}) .gauge span"), "style") else ""
     expect style.contains(" {width}")
   }
+}
+
+test "a choice says when its wall or oath will be heard, or that leaving settles it" {
+  tab = open_game(facing_after(0))
+  expect tab.texts(css(".choice .outlook")) == List.filled(3, "To be heard in the fifth life")
+
+  fourth = as_dunu(:facing(:spoiled_seed))
+  tab.store(:local, "saga", json.encode(fourth))
+  expect tab.texts(css(".choice .outlook")) == ["To be heard in the eighth life"]
+
+  var fifth = json.decode<Draft>(json.encode(as_dunu(:dead(hardest))))
+  fifth.lineage.ancestors = fifth.lineage.ancestors[1..] + [fifth.lineage.living]
+  fifth.lineage.living = Life { number: 5, name: "Eshi", times: hardest }
+  fifth.stage = fourth.stage
+  tab.store(:local, "saga", json.encode(fifth))
+  expect tab.texts(css(".choice .outlook")) == ["To be settled on leaving"]
 }
 
 test "a funeral lists the life that has just ended" {

@@ -76,7 +76,7 @@
 .choice .hand svg { width: 1.4rem; height: 1.4rem; color: var(--loss); }
 .choice .notes { display: flex; flex-wrap: wrap; align-items: center; gap: 0.15rem 0.4rem; }
 .choice .notes:not(:empty) { margin-top: 0.2rem; }
-.choice .terms { flex-basis: 100%; font: 0.76rem/1.4 var(--font-small); color: var(--faded-ink); }
+.choice .terms, .choice .outlook { flex-basis: 100%; font: 0.76rem/1.4 var(--font-small); color: var(--faded-ink); }
 
 .answer { grid-template-columns: minmax(0, 1fr) auto; padding-left: 0.8rem; }
 .answer .amount { font-size: 0.95rem; }

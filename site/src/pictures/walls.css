@@ -1,5 +1,6 @@
 /* What someone left is edged in their pigment. */
 .wall, .cord { animation: build 1.2s; }
+.ended { opacity: 0.4; }
 .bricks, .panel { stroke: var(--pigment); stroke-width: 2.5; stroke-linejoin: round; }
 .panel { fill: #fff8e8; }
 .loft { fill: #ecd6ac; }

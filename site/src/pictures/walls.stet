@@ -4,13 +4,17 @@ import ../rules/estate { Bequest, Legacy }
 
 pub view Bequests(bequests: [Bequest]) {
   for bequest in bequests if bequest.legacy.kind == :wall {
-    <g class="wall life-{bequest.maker}">
+    <g class="wall life-{bequest.maker}" class.ended={not bequest.holds()}>
       <title>{bequest.legacy.title}</title>
       <Wall legacy={bequest.legacy}/>
     </g>
   }
   for i, bequest in bequests.filter(bequest => bequest.legacy.kind == :obligation) {
-    <g class="cord life-{bequest.maker}" transform="translate({540 - i * 11} 278)">
+    <g
+      class="cord life-{bequest.maker}"
+      class.ended={not bequest.holds()}
+      transform="translate({540 - i * 11} 278)"
+    >
       <title>{bequest.legacy.title}</title>
       <path d="M0 0 v{44 + i % 2 * 10} m-3 6 l3 -6 l3 6"/>
       for knot in 1..=3 { <circle cy={knot * 12 + i % 2 * 6} r="3.4"/> }

@@ -5,7 +5,9 @@ import unicode
 import ./chance
 import ./counsel { Advice, counsel, custom, is_true_to }
 import ./estate { Answer, Bequest, dues }
-import ./hearing { Testimony, is_makers_own, next_hearing, price, price_in, testimony }
+import ./hearing {
+  Prospect, Testimony, is_makers_own, lives_until_heard, next_hearing, price, price_in, testimony,
+}
 import ./lineage { Lineage, Memory, name_key }
 import ./matter { Matter }
 import ./plausible { fits_hearings, fits_life, fits_stores, rings_true }
@@ -384,6 +386,15 @@ pub fn bequest_at_hand(stage: Stage) -> Bequest? {
 // Whether this ancestor is speaking to a choice that's still to be made.
 pub fn Saga.is_speaking(self, number: Int) -> Bool {
   @stage is :facing(_) or (@stage is :hearing(_) and @witness()?.speaker == number)
+}
+
+// This is none if it won't come up again. A hearing's moment has passed by the funeral.
+pub fn Saga.prospect(self, bequest: Bequest) -> Prospect? {
+  if @stage.is_over() or not bequest.holds() { return none }
+
+  life = bequest.maker + lives_until_heard
+  soonest = @lineage.living.number + (if @stage is :dead(_) { 1 } else { 0 })
+  if bequest.answer is none and soonest <= life <= lives { :heard_in(life) } else { :on_leaving }
 }
 
 // What an answer would do to the stores. The page shows this, and `play` charges it.

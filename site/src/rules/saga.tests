@@ -1,6 +1,7 @@
 import json
 import random
 import ../fixtures { holding, life_ending }
+import ./estate { Legacy }
 import ./players { Forgetting, Player, play_out, play_until }
 
 fn at_first_wall() -> Saga {
@@ -146,6 +147,30 @@ test "an oath that's put off takes in each later life, isn't heard again, and is
   }
 
   expect taken == [-1, -1, -1, -6]
+}
+
+// What each wall and oath was last said to be waiting for has to be what comes.
+test "everything comes up just when it was said that it would" (player: Player, seed: u16) {
+  var saga = Saga(), rng = random.new(seed), foretold = Map<Legacy, Prospect?>()
+  while player.move(saga, edit rng) is some(move) {
+    for bequest in saga.bequests {
+      expect foretold.get_or_insert(bequest.legacy, saga.prospect(bequest))
+        == saga.prospect(bequest)
+    }
+
+    if saga.stage is :hearing(bequest) {
+      expect foretold.swap_remove(bequest.legacy)
+        == some(some(:heard_in(saga.lineage.living.number)))
+    }
+
+    if saga.stage is :dead(_) and saga.lineage.living.number == lives {
+      for bequest in saga.bequests {
+        expect (saga.prospect(bequest) == :on_leaving) == bequest.holds()
+      }
+    }
+
+    expect saga.play(move, rng.below(1_000_000))
+  }
 }
 
 test "a game ends early only when no kin are left" (player: Player, seed: u16) {

@@ -2,13 +2,13 @@
 import icons { Icon }
 import ../game
 import ../rules/counsel { Stance, custom }
-import ../rules/estate { Legacy }
+import ../rules/estate { Bequest, Legacy }
 import ../rules/lineage { Memory }
 import ../rules/matter { Matter }
 import ../rules/saga { matters_in_a_life, stakes }
 import ../rules/stores { Account }
 import ../rules/story { Way }
-import ./parts { Amount, Entries, way_icon }
+import ./parts { Amount, Entries, outlook, way_icon }
 
 // How old someone is at each of the matters of their life.
 const ages = [16, 23, 31, 42]
@@ -66,6 +66,9 @@ view Terms(legacy: Legacy) {
     <Amount store={later.store} amount={later.amount}/>
     " each later life"
   </span>
+  if game.current.prospect(Bequest { legacy, maker: game.living.number }) is some(prospect) {
+    <span class="outlook">{outlook(prospect)}</span>
+  }
 }
 
 pub view Outcome(memory: Memory, account: Account) {

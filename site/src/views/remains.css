@@ -22,9 +22,11 @@ h3 small, .finds p { margin: 0; color: var(--faded-bone); font-size: 0.9rem; fon
 .forgotten h3 { color: var(--faded-bone); }
 
 ul { margin: 0; padding: 0; list-style: none; }
-li { display: flex; align-items: center; gap: 0.5rem; margin: 0; font-size: 0.95rem; }
+li { display: flex; flex-wrap: wrap; align-items: center; gap: 0 0.5rem; margin: 0; font-size: 0.95rem; }
 li span { flex: 1; }
 li small { color: var(--faded-bone); font: 0.76rem var(--font-small); white-space: nowrap; }
+li .outlook { flex-basis: 100%; margin-bottom: 0.3rem; padding-left: 1.6rem; }
+li.ended { color: var(--faded-bone); }
 
 @media (max-width: 900px) {
   .remains { order: 3; display: block; }

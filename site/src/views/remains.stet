@@ -3,7 +3,8 @@ import icons { Icon }
 import ../game
 import ../pictures/stratum { Stratum }
 import ../rules/estate { Bequest }
-import ./parts { Amount, kind_icon, ordinal }
+import ../rules/hearing { verdict }
+import ./parts { Amount, kind_icon, ordinal, outlook }
 
 pub view Remains() {
   lineage = game.current.lineage
@@ -40,21 +41,33 @@ view Layer(number: Int, left: [Bequest]) {
         <p>
           if left.is_empty() {
             "No name, no advice, and nothing left but bones."
-          } else {
+          } else if left.any(bequest => bequest.holds()) {
             "Nobody remembers who, or why. It holds all the same."
+          } else {
+            "Nobody remembers who, or why."
           }
         </p>
       }
       <ul>
-        for bequest in left {
-          entry = bequest.legacy.lasting_entry()
-          <li>
-            <Icon name={kind_icon(bequest.legacy.kind)}/>
-            <span>"{bequest.legacy.title} "</span>
-            <small><Amount store={entry.store} amount={entry.amount}/>" each life"</small>
-          </li>
-        }
+        for bequest in left { <Find bequest={bequest}/> }
       </ul>
     </div>
   </div>
+}
+
+view Find(bequest: Bequest) {
+  legacy = bequest.legacy
+  entry = legacy.lasting_entry()
+
+  <li class.ended={not bequest.holds()}>
+    <Icon name={kind_icon(legacy.kind)}/>
+    <span>"{legacy.title} "</span>
+    if bequest.holds() {
+      <small><Amount store={entry.store} amount={entry.amount}/>" each life"</small>
+    }
+    if bequest.answer is some(answer) { <small>" {verdict(legacy.kind, answer)}"</small> }
+    if game.current.prospect(bequest) is some(prospect) {
+      <small class="outlook">" {outlook(prospect)}"</small>
+    }
+  </li>
 }

@@ -1,5 +1,6 @@
 import test_tabs { css, open_tab }
-import ../fixtures { hardest, open_as_dunu }
+import ../fixtures { forget, hardest, holding, last_funeral, life_ending, open_as_dunu, open_game }
+import ../rules/estate { Legacy }
 
 with test_tabs
 
@@ -10,14 +11,15 @@ test "the mound is empty until something is built" {
   tab.click(css(".way-closed"))
   expect tab.count(css(".untouched")) == 0
   expect tab.texts(css(".layer h3")) == ["Ama the first life"]
-  expect tab.texts(css(".layer li")) == ["The thick west wall +1 kin each life"]
+  expect tab.texts(css(".layer li"))
+    == ["The thick west wall +1 kin each life To be heard in the fifth life"]
 }
 
 test "a forgotten ancestor's layer loses its name and keeps its obligation" {
   tab = open_as_dunu(:dead(hardest))
   left: List<Text> = [
-    "The drying wall +1 grain each life",
-    "Barley to the Aurochs, for their bricks −1 grain each life",
+    "The drying wall +1 grain each life To be heard in the sixth life",
+    "Barley to the Aurochs, for their bricks −1 grain each life To be heard in the fifth life",
   ]
   expect tab.texts(css(".layer h3")) == ["Besh the second life", "Ama the first life"]
   expect tab.texts(css(".layer li")) == left
@@ -34,4 +36,26 @@ test "someone who left nothing is still found as bones" {
   tab.click("Let the name go")
   expect tab.texts(css(".forgotten h3")) == ["Someone the third life"]
   expect tab.texts(css(".forgotten p")) == ["No name, no advice, and nothing left but bones."]
+}
+
+test "the mound marks each answer, and what's kept waits for the leaving" {
+  (legacy, answer, marked) = each<(Legacy, Str, Str)>(
+    (:brick_debt, "end", "Paid"),
+    (:brick_debt, "keep", "−1 grain each life Put off To be settled on leaving"),
+    (:own_wall, "keep", "+1 kin each life Kept To be settled on leaving"),
+    (:own_wall, "end", "Given up"),
+  )
+  tab = open_game(life_ending(5, [2, 3, 4], [(1, legacy)], holding(9, 7, 6)))
+  expect tab.texts(css(".layer .outlook")) == ["To be heard in the fifth life"]
+  tab.click(css(".answer-{answer}"))
+  expect tab.texts(css(".layer li")) == ["{legacy.title} {marked}"]
+  expect tab.has_text(css(".forgotten"), "It holds all the same.") == (answer == "keep")
+  expect tab.count(css(".house .ended")) == if answer == "end" { 1 } else { 0 }
+}
+
+test "what's too late for a hearing, or has missed it, is marked once the house has left" {
+  tab = open_game(last_funeral(holding(4, 9, 8)))
+  expect tab.texts(css(".layer .outlook")) == List.filled(4, "To be settled on leaving")
+  forget(tab, "Oren")
+  expect tab.texts(css(".layer li small")) == ["Given up", "Paid", "Given up", "Paid"]
 }
