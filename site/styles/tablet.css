@@ -34,6 +34,9 @@
   border-top: 1px solid #e6d6b6;
 }
 
+.partings li { display: grid; gap: 0; padding: 0.25rem 0; }
+.partings small { font-size: 0.85rem; font-style: italic; }
+
 .tally { display: grid; grid-template-columns: repeat(3, 1fr); gap: 0.8rem; padding: 0.6rem 0; border-block: 1px solid #e6d6b6; }
 .tally div { display: flex; flex-direction: column-reverse; justify-content: flex-end; }
 .tally dt { margin: 0; color: var(--faded-ink); font: 0.74rem/1.3 var(--font-small); }
@@ -81,7 +84,7 @@
 .answer { grid-template-columns: minmax(0, 1fr) auto; padding-left: 0.8rem; }
 .answer .amount { font-size: 0.95rem; }
 .answer .terms { grid-column: 1 / -1; margin-top: 0.2rem; }
-.fatal { color: var(--loss); }
+.tablet .fatal { color: var(--loss); }
 
 .at-issue { display: flex; align-items: center; gap: 0.5rem; padding: 0.3rem 0; border-block: 1px solid #e6d6b6; }
 .at-issue strong { flex: 1; }

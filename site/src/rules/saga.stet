@@ -4,7 +4,7 @@ import random { Rng }
 import unicode
 import ./chance
 import ./counsel { Advice, counsel, custom, is_true_to }
-import ./estate { Answer, Bequest, dues }
+import ./estate { Answer, Bequest, Legacy, dues }
 import ./hearing {
   Prospect, Testimony, is_makers_own, lives_until_heard, next_hearing, price, price_in, testimony,
 }
@@ -207,6 +207,11 @@ pub fn Saga.play(edit self, move: Move, luck: Int) -> Bool {
     }
   }
 
+  // The heir's dues are what the funeral listed.
+  claim if begins_a_life and before.stage is :dead(coming) {
+    @stage.account() == before.account_of_dues(coming)
+  }
+
   // An answer costs what it was shown to cost.
   claim if (before.stage, move) is (:hearing(bequest), :answer(answer)) {
     @stage == :heard(Bequest { ..bequest, answer }, before.account_of_answer(bequest, answer))
@@ -397,6 +402,13 @@ pub fn Saga.prospect(self, bequest: Bequest) -> Prospect? {
   if bequest.answer is none and soonest <= life <= lives { :heard_in(life) } else { :on_leaving }
 }
 
+// What this life made that will still come up, and when.
+pub fn Saga.left_to_witness(self, maker: Int) -> List<(Legacy, Prospect)> {
+  @bequests
+    .filter(bequest => bequest.maker == maker)
+    .filter_map(bequest => (bequest.legacy, try @prospect(bequest)))
+}
+
 // What an answer would do to the stores. The page shows this, and `play` charges it.
 pub fn Saga.account_of_answer(self, bequest: Bequest, answer: Answer) -> Account {
   spec is_remembered = any ancestor in @lineage.ancestors { ancestor.number == bequest.maker }
@@ -408,6 +420,11 @@ pub fn Saga.account_of_answer(self, bequest: Bequest, answer: Answer) -> Account
   }
 
   reckon(@stores, [price(bequest.legacy, answer, testimony(@lineage, bequest) is not none)])
+}
+
+// What the heir's dues will do to the stores, whoever is forgotten.
+pub fn Saga.account_of_dues(self, coming: Times) -> Account {
+  reckon(@stores, dues(@bequests, coming))
 }
 
 // What leaving would do to the stores, if this ancestor were forgotten at the last funeral.
@@ -495,11 +512,7 @@ fn Saga.bury(edit self, forgotten: Int?, coming: Times, edit rng: Rng) {
   require @stage == :dead(coming) and @lineage.can_bury(forgotten)
 
   is_leaving = @lineage.living.number == lives
-  account = if is_leaving {
-    @account_of_leaving(forgotten)
-  } else {
-    reckon(@stores, dues(@bequests, coming))
-  }
+  account = if is_leaving { @account_of_leaving(forgotten) } else { @account_of_dues(coming) }
 
   @lineage.bury(forgotten, chance.heir_name(@lineage, edit rng), coming)
   if is_leaving {

@@ -33,7 +33,7 @@ pub view ColdHearth(account: Account) {
   <PlayAgain/>
 }
 
-fn fortune(stores: Stores) -> Str {
+pub fn fortune(stores: Stores) -> Str {
   match stores.grain + stores.kin + stores.standing {
     30.. => "The first house of the new town"
     18.. => "A good house, with jars to carry"

@@ -48,6 +48,11 @@ blockquote {
 .verdict small { display: block; color: inherit; font-size: 0.9rem; font-weight: 400; line-height: 1.2; }
 .aside { padding-bottom: 0.2rem; color: var(--faded-bone); font: 0.74rem/1.2 var(--font-small); }
 
+.to-witness p { margin: 0; color: var(--pigment); font: 600 0.74rem/1.6 var(--font-small); }
+.to-witness ul { margin: 0; padding: 0; list-style: none; }
+.to-witness li { display: flex; align-items: center; gap: 0.4rem; margin: 0.15rem 0; font-size: 0.9rem; line-height: 1.2; }
+.to-witness small { display: block; color: var(--faded-bone); font: 0.74rem/1.2 var(--font-small); }
+
 .forget { margin: auto 0.6rem 0.2rem; border: 1px solid var(--pigment); background: none; color: var(--pigment); }
 .forget:hover { background: var(--pigment); color: var(--earth); }
 

@@ -6,9 +6,9 @@ import ../pictures/bones { Bones }
 import ../rules/counsel { Advice, Echo }
 import ../rules/lineage { Life, most_remembered }
 import ../rules/matter { Matter }
-import ../rules/saga { bequest_at_hand, lives, matter_at_hand }
+import ../rules/saga { Saga, bequest_at_hand, lives, matter_at_hand }
 import ./lessons { Lessons }
-import ./parts { Signs, ordinal, way_icon }
+import ./parts { Signs, kind_icon, ordinal, outlook, way_icon }
 
 pub view Floor() {
   ancestors = game.current.lineage.ancestors
@@ -60,12 +60,47 @@ view Grave(ancestor: Life) {
     } else if bequest_at_hand(game.current.stage) is none {
       <Lessons life={ancestor}/>
     }
+    if game.current.stage is :dead(_) { <LeftToWitness maker={ancestor.number}/> }
     if game.current.stage is :dead(_) and game.current.lineage.is_full() {
       <button type="button" class="forget" on.click={ask_to_forget(ancestor)}>
         "Forget {ancestor.name}"
       </button>
     }
   </article>
+}
+
+view LeftToWitness(maker: Int) {
+  left = game.current.left_to_witness(maker)
+
+  <div class="to-witness">
+    <p>
+      if left.is_empty() { "Has nothing left to witness" } else { "Could still witness" }
+    </p>
+    <ul>
+      for (legacy, prospect) in left key legacy {
+        <li>
+          <Icon name={kind_icon(legacy.kind)}/>
+          <span>"{legacy.title} "<small>{outlook(prospect)}</small></span>
+        </li>
+      }
+    </ul>
+  </div>
+}
+
+fn cost_of_forgetting(saga: Saga, number: Int) -> Text {
+  titles = saga.left_to_witness(number).map(((legacy, _)) => "“{legacy.title}”")
+  fate = if saga.lineage.living.number < lives {
+    "remain"
+  } else {
+    "be settled as the house leaves"
+  }
+
+  "The name and the advice will be gone for good. Any walls and obligations will {fate}. "
+    + if titles.is_empty() {
+      "Nothing will lose its witness."
+    } else {
+      "There will be no witness for {titles.join(" or ")}."
+    }
 }
 
 action ask_to_forget(ancestor: Life) {
@@ -75,7 +110,7 @@ action ask_to_forget(ancestor: Life) {
   shown = copy game.current
   is_sure = await dialog.confirm(
     "Forget {ancestor.name}?",
-    detail: "The name and the advice will be gone for good. Any walls and obligations will remain.",
+    detail: cost_of_forgetting(shown, number),
     accept: "Let the name go",
     decline: "Not yet",
     is_destructive: true,

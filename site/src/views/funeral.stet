@@ -2,8 +2,9 @@
 import ../game
 import ../rules/saga { lives }
 import ../rules/times { Times }
+import ./ending { fortune }
 import ./lessons { Lessons }
-import ./parts { Signs }
+import ./parts { Entries, Signs, levels }
 
 pub view Funeral(coming: Times) {
   life = game.living
@@ -16,6 +17,9 @@ pub view Funeral(coming: Times) {
     if life.number < lives {
       <p class="kicker">"The times to come"</p>
       <Signs times={coming} beside={life.times} aria-label="The times to come"/>
+      <HeirsDues coming={coming}/>
+    } else {
+      <Partings/>
     }
     if game.current.lineage.is_full() {
       <p class="summons">
@@ -36,4 +40,33 @@ pub view Funeral(coming: Times) {
       </button>
     </div>
   }
+}
+
+view HeirsDues(coming: Times) {
+  account = game.current.account_of_dues(coming)
+
+  <p class="kicker">"The heir's dues"</p>
+  if account.entries.is_empty() {
+    <p class="why">"Nothing is due."</p>
+  } else {
+    <Entries account={account}/>
+  }
+  if account.after.kin == 0 { <p class="fatal">"No kin will be left."</p> }
+}
+
+view Partings() {
+  <p class="kicker">"Once every oath is paid and every wall given up"</p>
+  <ul class="entries partings">
+    for ancestor in game.current.lineage.ancestors {
+      after = game.current.account_of_leaving(ancestor.number).after
+      <li>
+        <span>"Forgetting {ancestor.name} leaves "<b>{levels(after)}</b>". "</span>
+        if after.kin == 0 {
+          <small class="fatal">"The hearth goes cold"</small>
+        } else {
+          <small>{fortune(after)}</small>
+        }
+      </li>
+    }
+  </ul>
 }
