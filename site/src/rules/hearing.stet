@@ -15,7 +15,7 @@ pub fn next_hearing(bequests: [Bequest], life: Int) -> Bequest? {
   )
 }
 
-table amount(kind: Kind, answer: Answer, has_witness: Bool) -> Int {
+pub table amount(kind: Kind, answer: Answer, has_witness: Bool) -> Int {
   :obligation | :end  | true  => -2
   :obligation | :end  | false => -6
   :obligation | :keep | _     => -3

@@ -1,5 +1,6 @@
 // How to play.
 import widgets/dialog
+import ../rules/hearing { amount, lives_until_heard }
 import ../rules/saga { lives, matters_in_a_life, stakes }
 import ../rules/stores { most }
 
@@ -24,6 +25,30 @@ pub view Help(on.close) {
     <p>
       "When a fourth must be buried, the house is rebuilt and you choose one of the three to forget. "
       "Their advice is gone for good. Their walls go on giving, and their oaths go on costing."
+    </p>
+    <h3>"Hearings"</h3>
+    <p>
+      "Someone comes about each wall and oath once, {lives_until_heard} lives after it was made, just "
+      "before the funeral. Only its maker can bear witness, and only if you still remember them. "
+      "A paid oath takes no more, and a wall that's given up gives no more."
+    </p>
+    <ul class="prices">
+      <li>
+        "Paying an oath costs {-amount(:obligation, :end, true)} of its store with a witness, and "
+        "{-amount(:obligation, :end, false)} without."
+      </li>
+      <li>"Putting it off costs {-amount(:obligation, :keep, true)} standing either way."</li>
+      <li>
+        "Keeping a wall is free with a witness, and costs {-amount(:wall, :keep, false)} grain without."
+      </li>
+      <li>
+        "Giving it up brings {amount(:wall, :end, true)} grain with a witness, and nothing without."
+      </li>
+    </ul>
+    <h3>"Leaving"</h3>
+    <p>
+      "After the last funeral, every oath that's left is paid and every wall given up, at the same "
+      "prices. The three names that you carry are your witnesses. The house is ranked on what remains."
     </p>
     <h3>"Running out"</h3>
     <p>
