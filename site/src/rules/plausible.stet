@@ -2,7 +2,7 @@
 // words, and a saved game is tested against them as it's read.
 import ./chance
 import ./estate { Bequest }
-import ./hearing { lives_until_heard, next_hearing }
+import ./hearing { lives_until_heard }
 import ./lineage { Life }
 import ./saga { Stage, lives, longest_name, matters_in_a_life }
 import ./stores { Stores }
@@ -48,7 +48,9 @@ pub spec fn fits_hearings(stage: Stage, bequests: [Bequest], life: Int) -> Bool 
     bequest.answer is none or bequest.maker + lives_until_heard <= reached
   })
     and match stage {
-      :hearing(bequest) => next_hearing(bequests, life) == bequest
+      :hearing(bequest) => bequests.first_where(
+        it => it.answer is none and it.maker + lives_until_heard == life
+      ) == bequest
       :heard(bequest, _) => bequests.has(bequest)
         and bequest.answer is not none
         and bequest.maker + lives_until_heard == life

@@ -184,6 +184,20 @@ pub fn Saga.play(edit self, move: Move, luck: Int) -> Bool {
     else => before.bequests
   }
 
+  // Until the house leaves, nothing stops giving or taking unless the player has just said so, and
+  // nobody comes twice about the same thing, or in the wrong life.
+  claim every bequest in before.bequests {
+    @bequests.any(it => it.legacy == bequest.legacy and it.holds() == bequest.holds())
+      or (before.stage == :hearing(bequest) and move == :answer(:end))
+      or @lineage.living.number == 9
+  }
+
+  claim if @stage is :hearing(bequest) {
+    bequest.answer is none
+      and @bequests.has(bequest)
+      and @lineage.living.number == bequest.maker + 4
+  }
+
   // The stores change only by an account that the player is shown. There's one for each matter, one
   // for each hearing, one for leaving, and one for each new life, in which all that still holds
   // counts, whoever has just been forgotten.
@@ -217,18 +231,9 @@ pub fn Saga.play(edit self, move: Move, luck: Int) -> Bool {
     @stage == :heard(Bequest { ..bequest, answer }, before.account_of_answer(bequest, answer))
   }
 
-  // Leaving costs what it was shown to cost. That's the price of ending all that still holds, with
-  // the three who are carried as witnesses.
+  // Leaving costs what the last funeral showed.
   claim if leaves and move is :bury(forgotten) {
     @stage.account() == before.account_of_leaving(forgotten)
-  }
-
-  claim if leaves and @stage.account() is some(account) {
-    every store: Store {
-      net(account.entries, store) == before.bequests
-        .filter(it => it.answer != :end)
-        .sum(it => price_in(store, it.legacy, :end, not @lineage.has_forgotten(it.maker)))
-    }
   }
 
   // The tally that's shown at the end counts what really happened.
@@ -429,6 +434,25 @@ pub fn Saga.account_of_dues(self, coming: Times) -> Account {
 
 // What leaving would do to the stores, if this ancestor were forgotten at the last funeral.
 pub fn Saga.account_of_leaving(self, forgotten: Int?) -> Account {
+  claim result == reckon(@stores, result.entries)
+
+  // It's the price of ending all that still holds, with a witness for each maker who hasn't been
+  // forgotten, before or now.
+  claim if @lineage.can_bury(forgotten) {
+    every store: Store {
+      net(result.entries, store) == @bequests
+        .filter(it => it.answer != :end)
+        .sum(
+          it => price_in(
+            store,
+            it.legacy,
+            :end,
+            not @lineage.has_forgotten(it.maker) and it.maker != forgotten,
+          )
+        )
+    }
+  }
+
   entries = @bequests
     .filter(bequest => bequest.holds())
     .map(bequest => price(bequest.legacy, :end, @lineage.will_remember(bequest.maker, forgotten)))
@@ -516,7 +540,12 @@ fn Saga.bury(edit self, forgotten: Int?, coming: Times, edit rng: Rng) {
 
   @lineage.bury(forgotten, chance.heir_name(@lineage, edit rng), coming)
   if is_leaving {
+    spec open = @bequests
     @bequests = @bequests.map(bequest => Bequest { ..bequest, answer: :end })
+
+    // Ending them changes nothing about who made what.
+    prove every ancestor in @lineage.ancestors { rings_true(ancestor, open) }
+    prove every ancestor in @lineage.ancestors { rings_true(ancestor, @bequests) }
   }
 
   @stores = account.after
