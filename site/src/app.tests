@@ -125,6 +125,7 @@ fn every_screen() -> List<Saga> {
     play_until(:seer, 0, saga => saga.stage is :heard(..)),
     at_death_of(1),
     at_death_of(4),
+    at_death_of(8),
     play_out(:seer, 0),
     play_out(:fool, 0),
   ]

@@ -137,3 +137,24 @@ test "a wall that's kept and an oath that's put off are in the heir's dues" {
   expect lists(tab, "The storeroom wall +1 grain")
   expect lists(tab, "A child to marry a Leopard −1 kin")
 }
+
+// Twelve is the most that a game can have, since three of the fourteen come from one matter.
+test "a house with all that it could make hears four in a life, and leaves with the rest" {
+  left: List<(Int, Legacy)> = [
+    (1, :brick_debt), (4, :storeroom), (4, :roof_room), (4, :buttress), (4, :painted_wall),
+    (5, :drying_wall), (5, :seed_debt), (6, :blade_tithe), (6, :promised_child),
+    (7, :herding_summer), (8, :last_at_feast), (8, :leopard_roof),
+  ]
+  tab = open_game(life_ending(8, [4, 6, 7], left, holding(12, 12, 12)))
+  tab.resize(320, 740)
+  for (_, wall) in left[1..5] {
+    expect tab.texts(css(".at-issue strong")) == [wall.title]
+    tab.click(css(".answer-keep"))
+    tab.click("See the caller off")
+  }
+
+  expect not tab.overflows_horizontally(css("html, .telling, .grave"))
+  forget(tab, "Oren")
+  expect tab.count(css(".entries li")) == 12 and stores_shown(tab) == "10, 4, 8"
+  expect not tab.overflows_horizontally(css("html, .telling, .grave"))
+}

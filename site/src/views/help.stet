@@ -29,7 +29,7 @@ pub view Help(on.close) {
     <h3>"Hearings"</h3>
     <p>
       "Someone comes about each wall and oath once, {lives_until_heard} lives after it was made, just "
-      "before the funeral. Only its maker can bear witness, and only if you still remember them. "
+      "before the funeral, if the house is still here. Only its maker can bear witness, and only if you still remember them. "
       "A paid oath takes no more, and a wall that's given up gives no more."
     </p>
     <ul class="prices">
