@@ -8,6 +8,10 @@ A short game in a web page, drawn in HTML and SVG. You lead one house in Reedmou
 
 It's written in Stet, whose pages are experimental, and it has only been tried in Chromium.
 
+## A question for the owner
+
+- **Did the hearings ticket's case 7 mean the second funeral?** It has the third foretell dry years, room to build and busy paths. But two different tides have turned by the fourth life, so that life always has two kinds of hard time. The tides are unchanged, and the case is tested at the second funeral, and at the third in an edited save. Its dues are listed in the order made, as they always were, so the oath's −1 comes before the wall's +1.
+
 ## How to play
 
 Name a life, and settle its four matters of grain, marriage and walls with an open hand, a closed hand or joined hands. How a choice turns out depends on the times that are written in the sky, and not on luck. From the third life on, one of them changes with each life.
@@ -43,6 +47,7 @@ A name can't be blank, or read the same as an ancestor's, whatever its capitals,
 - A name can be a blank Braille cell, differ from an ancestor's only by a look-alike letter, or hold a right-to-left override, which turns the words after it backward.
 - A browser that's killed can undo the last minute of moves, a forgetting among them.
 - Players can edit their own saves. An edit that agrees with the rest is accepted.
+- A build from before there were hearings can't read a game that's at one or has left, and in any other it reopens what has been answered.
 
 ## The rules that it keeps
 
@@ -54,9 +59,12 @@ These hold for any moves in any order, and any luck:
 - **They urge what went well, and warn against what went badly.** The memory that they pick is one of the most like the present matter, counting 3 for the topic, 2 for the people, 2 for the kind of trouble and 1 for the very same matter. They say the same once it's settled.
 - **No more than three ever speak,** and everyone who is remembered speaks once on every matter. Nobody is forgotten while there's room, and a fourth burial has to forget one.
 - **A forgotten ancestor's advice is gone.** Only the one you choose is forgotten, and they never speak or come back.
-- **Their walls and obligations remain.** None is ever removed, or made twice. As each new life begins, every wall gives 1, every obligation takes 1, and each kind of hard time takes 2.
-- **The stores change only by the account that's listed,** between 0 and 12, with any shortfall taken from kin. A matter's account comes to its stake, the standing for heeding or defying the dead, and the price of any wall or oath. The departure changes no store, and the tally at the end counts what happened.
-- **A life has four matters, and the house leaves after the eighth life.** It ends sooner just when no kin are left.
+- **Their walls and obligations remain.** None is ever removed from the mound, or made twice. As each new life begins, every wall that's still held gives 1, every unpaid oath takes 1, and each kind of hard time takes 2.
+- **A wall or an oath stops only by your answer at its one hearing, or on leaving.** Forgetting never ends one, and what has ended stays ended. Its hearing comes four lives after its maker's, after the fourth matter and in the order made, and no funeral begins while one is waiting. Either answer is allowed, and changes no memory and no tally.
+- **Only a remembered maker bears witness, and only to what they really did.** They speak just if they're remembered, and tell their own memory of the choice that left it. Nobody gives advice at a hearing.
+- **The price that the page is given to show is the price that you pay,** for an answer, for the heir's dues and for each forgetting at the eighth funeral. An answer comes to what the table above says. Leaving ends all that still holds, and comes to the sum of those prices, with the three names carried as witnesses.
+- **The stores change only by the account that's listed,** between 0 and 12, with any shortfall taken from kin. A matter's account comes to its stake, the standing for heeding or defying the dead, and the price of any wall or oath. The tally at the end counts what happened.
+- **A life has four matters, and the house leaves after the eighth life.** The hearth goes cold instead just when no kin are left, even by leaving.
 - **The heir gets the times that the funeral foretold.** They're the founder's for the second life. After that one tide turns, and never the one that turned last.
 - **There's always a matter to deal.** A life meets all three topics before it repeats one, and never meets a matter twice, or one that has already left a wall or an obligation.
 - **Every matter has a choice that goes well and one that goes badly,** whatever the times.
@@ -67,13 +75,15 @@ The proofs stop at the values that the page is given to draw, and no claim says 
 
 ### Checked as a saved game is read
 
-A save is treated as unreadable unless its parts agree with each other: the stage with the life's number and memories, each memory with its times, the walls and oaths with the choices of those who are remembered, the stores with the account on show, and the tally with the number of matters. Every move is proved to keep these, so a game that was really played passes. If you change what a story's choice needs or leaves, older saves may not, and `stet check` says so.
+A save is treated as unreadable unless its parts agree with each other: the stage with the life's number and memories, each memory with its times, the walls and oaths with the choices of those who are remembered, the answers with the hearings that have come, the stores with the account on show, and the tally with the number of matters. Every move is proved to keep these, so a game that was really played passes. If you change what a story's choice needs or leaves, older saves may not, and `stet check` says so.
 
-That isn't a replay, since nothing is kept of the forgotten. An edit that agrees with the rest still gets through, such as other stores between matters, other memories that suit the times, two ancestors with one name, or another wall from a forgotten life.
+That isn't a replay, since nothing is kept of the forgotten. An edit that agrees with the rest still gets through, such as other stores between matters, other memories that suit the times, two ancestors with one name, another wall from a forgotten life, or another answer at a past hearing.
 
 ### Only tested
 
-- All that the page shows: the words of the advice, the figures, the picture and the layers of the mound. Page tests read these back, play all eight lives, and try double clicks, reloads, a second tab, full storage, a damaged save, and wide names in narrow windows.
+- All that the page shows: the words of the advice and the hearings, the figures, the rank of the ending, the picture and the layers of the mound. Page tests read these back, play all eight lives, and try double clicks, reloads, a second tab, full storage, a damaged save, and wide names in narrow windows.
+- What the choices, the mound, the graves and the question before forgetting say is still to come. Whole games check it against what then happens, and compare hearings, dues and leaving with a plain model.
+- That games saved before there were hearings play on, or stay as they ended. Two of the saves in those tests were written by that build.
 - That no button changes a game that its tab wasn't showing, and that a yes counts only for the game that it was asked about. The tab catches up instead. If the newer save is one that it can't read, it plays on, and keeps that text under "saga.unread". A browser has no lock on its storage, so one of two saves within a few milliseconds may still be lost.
 - That a forgotten name and its memories are gone from the page and from the saved text, and that the name isn't suggested again.
 - The odds of each matter, which of two equally like memories is recalled, and the rules for names.
@@ -85,9 +95,9 @@ Nothing checks that each story's prose suits the times that it depends on.
 
 | In site/src | |
 |-|-|
-| rules/ | The game, with no vars or views. Start at saga.stet, then lineage.stet and counsel.stet. plausible.stet has what a saved game is checked for |
-| stories/ | The words of the 21 matters |
+| rules/ | The game, with no vars or views. Start at saga.stet, then lineage.stet, counsel.stet and hearing.stet. plausible.stet has what a saved game is checked for |
+| stories/ | The words of the 21 matters and the 14 hearings |
 | game.stet | The saved game, which is the page's only shared state |
 | views/, pictures/ | The HTML and the SVG |
 
-It uses Stet's look, icons, dialogs and tooltips. It leaves out extra/data_table, since its short lists of gains and lessons have no headings and nothing to sort, and extra/tree_view, since the ancestors form a line. It has no use for extra/zoomable, as the picture always fits, or for toasts and shortcuts, as each move's result takes the focus and has at most three buttons.
+It uses Stet's look, icons, dialogs and tooltips. It leaves out extra/data_table, since its short lists of gains, prices and lessons have no headings and nothing to sort, and extra/tree_view, since the ancestors form a line. It has no use for extra/zoomable, as the picture always fits, or for toasts and shortcuts, as each move's result takes the focus and has at most three buttons.
