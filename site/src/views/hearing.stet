@@ -3,6 +3,7 @@ import icons { Icon }
 import ../game
 import ../rules/estate { Answer, Bequest, Kind }
 import ../rules/hearing { verdict }
+import ../rules/saga { lives }
 import ../rules/stores { Account }
 import ../stories/callers { call_about }
 import ./parts { Amount, Entries, kind_icon, levels, ordinal }
@@ -14,11 +15,14 @@ table label(kind: Kind, answer: Answer) -> Str {
   :wall       | :end  => "Give it up"
 }
 
-table sequel(kind: Kind, answer: Answer) -> Str {
-  :obligation | :end  => "It will take no more."
-  :obligation | :keep => "It goes on taking, and is paid on leaving."
-  :wall       | :keep => "It goes on giving, and is given up on leaving."
-  :wall       | :end  => "It will give no more."
+// Nothing falls due after the last life, so what's kept then only waits for the leaving.
+table sequel(kind: Kind, answer: Answer, has_heir: Bool) -> Str {
+  :obligation | :end  | _     => "It will take no more."
+  :obligation | :keep | true  => "It goes on taking, and is paid on leaving."
+  :obligation | :keep | false => "It will be paid on leaving."
+  :wall       | :keep | true  => "It goes on giving, and is given up on leaving."
+  :wall       | :keep | false => "It will be given up on leaving."
+  :wall       | :end  | _     => "It will give no more."
 }
 
 pub view Hearing(bequest: Bequest) {
@@ -65,7 +69,7 @@ view AnswerButton(bequest: Bequest, answer: Answer) {
       if account.after.kin == 0 {
         <b class="fatal">"No kin would be left."</b>
       } else {
-        "Leaves {levels(account.after)}. {sequel(kind, answer)}"
+        "Leaves {levels(account.after)}. {sequel(kind, answer, game.living.number < lives)}"
       }
     </span>
   </button>
@@ -79,7 +83,7 @@ pub view Heard(bequest: Bequest, account: Account) {
     <p class="kicker">"A hearing · {call_about(bequest.legacy).title}"</p>
     <h2 id="telling" tabindex="-1">{verdict(kind, answer)}</h2>
     <Entries account={account}/>
-    <p class="why">{sequel(kind, answer)}</p>
+    <p class="why">{sequel(kind, answer, game.living.number < lives)}</p>
   </section>
   <div class="actions">
     <button type="button" class="primary" on.click={game.play(:go_on)}>"See the caller off"</button>

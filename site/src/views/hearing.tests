@@ -149,6 +149,8 @@ test "a house with all that it could make hears four in a life, and leaves with 
   tab.resize(320, 740)
   for (_, wall) in left[1..5] {
     expect tab.texts(css(".at-issue strong")) == [wall.title]
+    expect tab.texts(css(".answer-keep .terms"))
+      == ["Leaves 12 grain, 12 kin, 12 standing. It will be given up on leaving."]
     tab.click(css(".answer-keep"))
     tab.click("See the caller off")
   }
