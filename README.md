@@ -71,7 +71,7 @@ These hold for any moves in any order, and any luck:
 - **No move panics,** and a move is refused only if it's out of turn, has a faulty name, or forgets someone who can't be forgotten.
 - **The page asks before it takes anything from a game that's still going.** Unless its dialog got a yes, what it saves has every ancestor, memory, wall and oath of the game that it set out from. Only `save` in game.stet writes the saved game. This rests on Stet's experimental model of a page. That the dialog names the right person, and that no newer game is overwritten, are only tested.
 
-The proofs stop at the values that the page is given to draw, and no claim says what it draws. They take the stories and the tables as written, including which times each choice needs. Looking those up (`Story.choice`, `Matter.goes_well`), knowing the founder's first matter (`is_founding`) and judging a name (`Saga.name_fault`) are shared by the claims and the code, so they're only tested.
+The proofs stop at the values that the page is given to draw, and no claim says what it draws. They take the stories and the tables as written, including which times each choice needs. Looking those up (`Story.choice`, `Matter.goes_well`), knowing the founder's first matter (`is_founding`), knowing which hearing is on show (`bequest_at_hand`) and judging a name (`Saga.name_fault`) are shared by the claims and the code, so they're only tested.
 
 ### Checked as a saved game is read
 
