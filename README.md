@@ -10,13 +10,15 @@ It's written in Stet, whose pages are experimental, and it has only been tried i
 
 ## A question for the owner
 
-- **Did the hearings ticket's case 7 mean the second funeral?** It has the third foretell dry years, room to build and busy paths. But two different tides have turned by the fourth life, so that life always has two kinds of hard time. The tides are unchanged, and the case is tested at the second funeral, and at the third in an edited save. Its dues are listed in the order made, as they always were, so the oath's −1 comes before the wall's +1.
+- **Should a line show that someone forgotten once spoke?** The ticket for "Ama urged it." doesn't mention forgetting, and SPEC.md says that a forgotten ancestor's advice is gone. So they drop out of every line: once Ama is forgotten, "Ama and Eshi urged it." reads "Eshi urged it.", and "Ama urged it." isn't shown. Saying "Someone urged it." would mean keeping a little of their advice.
 
 ## How to play
 
 Name a life, and settle its four matters of grain, marriage and walls with an open hand, a closed hand or joined hands. How a choice turns out depends on the times that are written in the sky, and not on luck. From the third life on, one of them changes with each life.
 
 The dead speak from below. Each grave shows the times that its owner lived in, with whatever has changed struck out. Heeding them wins a little standing, and defying them costs a little. Some choices build a wall, which gives in every later life, or swear an oath, which takes.
+
+A memory has a small line that says whose word its life took, such as "Ama and Eshi urged it. Kira warned against it." It names those who spoke about the way that was chosen at that matter: first those who urged it, and the eldest first in each sentence. How the matter went makes no difference. Someone who has since been forgotten isn't named, and with nobody to name there's no line. It's on the outcome, in the lists of a funeral and a grave, and after the quotation when an ancestor advises or bears witness. Memories in older saves have their lines too.
 
 Each wall and oath has one hearing, four lives after the life that made it. Hearings come between the fourth matter and the funeral, one at a time, in the order made. If the maker is remembered, they alone speak, and tell their memory of making it. Otherwise nobody does. A hearing makes no memory, counts in no tally and wins no standing. Both answers are always allowed:
 
