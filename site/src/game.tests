@@ -1,4 +1,4 @@
-// Games that were saved before there were hearings. Those in rules/golden are that build's own.
+// Games that earlier builds saved. Those in rules/golden are those builds' own.
 import json
 import test_tabs { css }
 import ./fixtures { Draft, after_matters, forget, holding, open_saved, saved_game, stores_shown }
@@ -51,4 +51,18 @@ test "an older game that was finished stays as it ended" {
   ]
   tab.click("Found another house")
   expect tab.texts(css("#telling")) == ["A town with no streets"]
+}
+
+// This one was saved after there were hearings, and before memories said whose word was taken.
+const third_life: Str = embed "rules/golden/third_life.json"
+
+test "an older game at Kira's first matter has the same stores, graves and advice" {
+  tab = open_saved(third_life)
+  expect tab.texts(css("#telling")) == ["The empty basket"] and stores_shown(tab) == "6, 12, 11"
+  expect tab.texts(css(".grave h3")) == ["Ama the first life", "Eshi the second life"]
+  advice: List<Text> = [
+    "“When the Leopards came with an empty basket, I filled it and asked nothing. The rains came, and the basket came back three times over.”",
+    "So open your hand. Choose “Fill the basket and ask nothing”.",
+  ]
+  expect tab.texts(css(".grave blockquote, .verdict")) == advice + advice
 }
