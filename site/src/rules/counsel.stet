@@ -89,3 +89,35 @@ pub fn custom(voices: [Advice], way: Way) -> Int {
   warning = voices.count(advice => advice.memory.way == way and advice.stance == :warns)
   (urging - warning).clamp(-1, 1)
 }
+
+// Who urged the way that this life chose at a matter, or who warned against it, eldest first.
+//
+// Nothing has to be saved for this. Whoever is remembered now, and is older than that life, was
+// under the floor all through it, and would say the same again. The forgotten can't be asked, so
+// their advice goes with them.
+pub fn who_said(lineage: Lineage, life: Int, memory: Memory, stance: Stance) -> List<Life> {
+  lineage.ancestors.filter(
+    ancestor => ancestor.number < life
+      and advise(ancestor, memory.matter) is some(advice)
+      and advice.memory.way == memory.way
+      and advice.stance == stance
+  )
+}
+
+// The line that goes with one of this life's memories, if there's anyone to name.
+pub fn whose_word(lineage: Lineage, life: Int, memory: Memory) -> Text? {
+  sentences = Stance.all.filter_map(stance => {
+    names = try listed(who_said(lineage, life, memory, stance).map(ancestor => ancestor.name))
+    match stance {
+      :urges => "{names} urged it."
+      :warns => "{names} warned against it."
+    }
+  })
+
+  if sentences.is_empty() { none } else { sentences.join(" ") }
+}
+
+fn listed(names: [Text]) -> Text? {
+  last = try names.last()
+  if names.size == 1 { last } else { "{names[..names.size - 1].join(", ")} and {last}" }
+}

@@ -52,3 +52,45 @@ test "custom follows the greater number of the dead, and is worth one standing a
   expect Way.all.map(way => custom(voices, way)) == [1, -1, 0]
   expect custom([voice(:open, :urges), voice(:open, :warns)], :open) == 0
 }
+
+// The fourth life's line for opening its hand at the smoke, over three who each met it this way.
+fn line_over(met: [(Way, Bool)], went_well: Bool) -> Text? {
+  var lineage = Lineage("Ama")
+  for i, (way, was_good) in met {
+    lineage.record(memory(:smoke, way: way, went_well: was_good))
+    lineage.bury(none, ["Eshi", "Kira", "Nesh"][i], Times {})
+  }
+
+  whose_word(lineage, 4, memory(:smoke, went_well: went_well))
+}
+
+test "a line has those who urged and then those who warned, eldest first, however it went" {
+  urged = (Way.open, true)
+  warned = (Way.open, false)
+  other = (Way.closed, each(true, false))
+  went_well = each(true, false)
+  expect line_over([urged, other, other], went_well) == "Ama urged it."
+  expect line_over([warned, other, other], went_well) == "Ama warned against it."
+  expect line_over([urged, urged, warned], went_well)
+    == "Ama and Eshi urged it. Kira warned against it."
+  expect line_over([warned, urged, warned], went_well)
+    == "Eshi urged it. Ama and Kira warned against it."
+  expect line_over([warned, other, urged], went_well) == "Kira urged it. Ama warned against it."
+  expect line_over([warned, warned, warned], went_well) == "Ama, Eshi and Kira warned against it."
+  expect line_over([other, other, other], went_well) is none
+}
+
+test "a new life with a forgotten name isn't taken for the one who spoke" {
+  var lineage = Lineage("Ama")
+  for heir in ["Eshi", "Kira", "Nesh"] {
+    lineage.record(memory(:smoke))
+    lineage.bury(none, heir, Times {})
+  }
+
+  expect whose_word(lineage, 3, memory(:smoke)) == "Ama and Eshi urged it."
+  lineage.bury(1, "Ama", Times {})
+  lineage.record(memory(:smoke))
+  lineage.bury(4, "Oren", Times {})
+  expect whose_word(lineage, 3, memory(:smoke)) == "Eshi urged it."
+  expect whose_word(lineage, 2, memory(:smoke)) is none
+}

@@ -1,7 +1,9 @@
-// A plain model of hearings and leaving, written from the rules in README.md. It shares none of the
-// game's prices or sums, and takes the game's word only for what a matter brings.
+// Plain models, written from the rules in README.md. The one of hearings and leaving shares none of
+// the game's prices or sums, and takes the game's word only for what a matter brings.
 import random
+import ./counsel { whose_word }
 import ./estate { Answer, Legacy }
+import ./matter { Matter }
 import ./players { Forgetting, Player }
 import ./saga { Move, Saga }
 import ./stores { Store }
@@ -93,4 +95,44 @@ test "whole games agree with a plain model" (player: Player, forgetting: Forgett
   }
 
   expect (saga.stage is :left(_)) == (model.life == 9 and model.stores[1] > 0)
+}
+
+// The game works a line out afterward. This model writes down what's said as each choice is made.
+data Remark { life: Int, matter: Matter, name: Text, did_urge: Bool }
+
+fn sentence(remarks: [Remark], verb: Str) -> Text {
+  match remarks {
+    [] => ""
+    [a] => "{a.name} {verb} it. "
+    [a, b] => "{a.name} and {b.name} {verb} it. "
+    [a, b, c] => "{a.name}, {b.name} and {c.name} {verb} it. "
+    else => panic("no more than three speak")
+  }
+}
+
+test "every line is what was said at the time, less the forgotten" (player: Player, seed: u16) {
+  var saga = Saga(), rng = random.new(seed), names = List<Text>(), diary = List<Remark>()
+  while player.move(saga, edit rng) is some(move) {
+    match (saga.stage, move) {
+      (_, :begin(name)) => names.push(name)
+      (:facing(matter), :settle(way)) => for advice in saga.voices() {
+        if advice.memory.way != way { continue }
+        name = names[advice.speaker - 1]
+        diary.push(Remark { life: names.size, matter, name, did_urge: advice.stance == :urges })
+      }
+      (_, :bury(some(number))) => diary.retain(remark => remark.name != names[number - 1])
+      else => {}
+    }
+
+    expect saga.play(move, rng.below(1_000_000))
+    for life in saga.lineage.ancestors + [saga.lineage.living] {
+      for memory in life.memories {
+        said = diary.filter(remark => remark.life == life.number and remark.matter == memory.matter)
+        line = sentence(said.filter(remark => remark.did_urge), "urged")
+          + sentence(said.filter(remark => not remark.did_urge), "warned against")
+        expect whose_word(saga.lineage, life.number, memory)
+          == if said.is_empty() { none } else { some(line.trim()) }
+      }
+    }
+  }
 }
