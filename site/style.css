@@ -46,7 +46,7 @@ main button { white-space: normal; }
 .mound {
   display: grid;
   grid-template-columns: var(--edge) minmax(0, 1.3fr) minmax(27rem, 1fr) var(--edge);
-  grid-template-rows: minmax(clamp(28rem, 100dvh - 20.5rem, 34rem), auto);
+  grid-template-rows: minmax(clamp(28rem, 100dvh - 21.5rem, 34rem), auto);
 }
 
 .kicker {
@@ -55,6 +55,8 @@ main button { white-space: normal; }
   text-transform: uppercase;
   color: var(--faded-ink);
 }
+
+.whose-word { margin: 0; color: var(--faded-ink); font: 0.72rem/1.25 var(--font-small); }
 
 .amount { font: 600 0.78rem/1.5 var(--font-small); color: var(--gain); white-space: nowrap; }
 .amount.loss { color: var(--loss); }

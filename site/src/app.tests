@@ -352,9 +352,9 @@ test "a choice says when its wall or oath will be heard, or that leaving settles
 test "a funeral lists the life that has just ended" {
   tab = open_as_dunu(:dead(hardest))
   expect tab.texts(css(".telling .lessons li")) == [
-    "The painter of cranes: Joined hands went well",
+    "The painter of cranes: Joined hands went well Ama urged it.",
     "Herders at the town's edge: Closed hand went well",
-    "She has come home: Open hand went well",
+    "She has come home: Open hand went well Ama and Besh urged it.",
     "The low field: Joined hands went badly",
   ]
 }

@@ -56,7 +56,7 @@ test "an older game that was finished stays as it ended" {
 // This one was saved after there were hearings, and before memories said whose word was taken.
 const third_life: Str = embed "rules/golden/third_life.json"
 
-test "an older game at Kira's first matter has the same stores, graves and advice" {
+test "an older game at Kira's first matter loads as it was, and has its lines" {
   tab = open_saved(third_life)
   expect tab.texts(css("#telling")) == ["The empty basket"] and stores_shown(tab) == "6, 12, 11"
   expect tab.texts(css(".grave h3")) == ["Ama the first life", "Eshi the second life"]
@@ -65,4 +65,7 @@ test "an older game at Kira's first matter has the same stores, graves and advic
     "So open your hand. Choose “Fill the basket and ask nothing”.",
   ]
   expect tab.texts(css(".grave blockquote, .verdict")) == advice + advice
+  expect tab.texts(css(".whose-word")) == ["Ama urged it."]
+  tab.click(css(".way-open"))
+  expect tab.texts(css(".telling .whose-word")) == ["Ama and Eshi urged it."]
 }

@@ -9,6 +9,7 @@ import ../rules/saga { matters_in_a_life, stakes }
 import ../rules/stores { Account }
 import ../rules/story { Way }
 import ./parts { Amount, Entries, outlook, way_icon }
+import ./whose_word { WhoseWord }
 
 // How old someone is at each of the matters of their life.
 const ages = [16, 23, 31, 42]
@@ -88,6 +89,7 @@ pub view Outcome(memory: Memory, account: Account) {
       <strong>{game.living.times.sign(choice.needs.tide).reason}</strong>
       ". You will tell it just the same when the times have changed."
     </p>
+    <WhoseWord life={game.living.number} memory={memory}/>
     <Entries account={account}/>
     if choice.leaves is some(legacy) {
       <p class="left-behind">"This will outlast you: "<strong>{legacy.title}</strong>"."</p>

@@ -4,13 +4,14 @@
   display: grid;
   grid-template-columns: repeat(3, minmax(0, 1fr));
   gap: 1rem;
-  min-height: 16.5rem;
+  min-height: 17.5rem;
   padding: 1.1rem var(--edge) 1.4rem;
   border-top: 6px solid #e9d8b4;
   background: linear-gradient(#57382a, #3c261c 3rem, var(--earth));
   color: var(--bone);
   --gain: #b4dc98;
   --loss: #ffa48c;
+  --faded-ink: var(--faded-bone);
 }
 
 .grave {
@@ -43,6 +44,9 @@ blockquote {
   font-style: italic;
   line-height: 1.3;
 }
+
+/* It keeps close to the quotation, since it's about the past and not about the advice below. */
+.grave > :global(.whose-word) { margin-top: -0.3rem; }
 
 .verdict { display: flex; align-items: center; gap: 0.4rem; margin-top: auto; color: var(--pigment); font-weight: 700; }
 .verdict small { display: block; color: inherit; font-size: 0.9rem; font-weight: 400; line-height: 1.2; }

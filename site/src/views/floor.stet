@@ -9,6 +9,7 @@ import ../rules/matter { Matter }
 import ../rules/saga { Saga, bequest_at_hand, lives, matter_at_hand }
 import ./lessons { Lessons }
 import ./parts { Signs, kind_icon, ordinal, outlook, way_icon }
+import ./whose_word { WhoseWord }
 
 pub view Floor() {
   ancestors = game.current.lineage.ancestors
@@ -56,6 +57,7 @@ view Grave(ancestor: Life) {
       <Voice advice={advice}/>
     } else if game.current.witness() is some(told) and told.speaker == ancestor.number {
       <blockquote>"“{told.memory.telling()}”"</blockquote>
+      <WhoseWord life={told.speaker} memory={told.memory}/>
       <p class="verdict">"I was there, and I bear witness."</p>
     } else if bequest_at_hand(game.current.stage) is none {
       <Lessons life={ancestor}/>
@@ -126,6 +128,7 @@ view Voice(advice: Advice) {
   label = matter.story.choice(way).label
 
   <blockquote>"“{advice.memory.telling()}”"</blockquote>
+  <WhoseWord life={advice.speaker} memory={advice.memory}/>
   <p class="verdict {advice.stance.name}">
     <Icon name={way_icon(way)}/>
     match advice.stance {

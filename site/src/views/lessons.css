@@ -1,10 +1,10 @@
 .lessons { margin: 0; padding: 0; list-style: none; font-size: 0.9rem; line-height: 1.3; }
 
 li {
-  display: flex;
-  justify-content: space-between;
+  display: grid;
+  grid-template-columns: minmax(0, 1fr) auto;
   align-items: center;
-  gap: 0.6rem;
+  column-gap: 0.6rem;
   margin: 0;
   padding: 0.18rem 0;
   border-top: 1px solid color-mix(in srgb, currentColor 15%, transparent);
@@ -19,3 +19,6 @@ b {
 }
 
 .warning-of b { color: var(--loss); }
+
+/* It starts under the title, and not under the icon. */
+li > :global(.whose-word) { grid-column: 1 / -1; padding-left: 1.3rem; }

@@ -2,6 +2,7 @@
 import icons { Icon }
 import ../rules/lineage { Life }
 import ./parts { topic_icon }
+import ./whose_word { WhoseWord }
 
 pub view Lessons(life: Life) {
   <ul class="lessons">
@@ -11,6 +12,7 @@ pub view Lessons(life: Life) {
           <Icon name={topic_icon(memory.matter.story.topic)}/>"{memory.matter.story.title}: "
         </span>
         <b>"{memory.way.title} went {if memory.went_well { "well" } else { "badly" }}"</b>
+        <WhoseWord life={life.number} memory={memory}/>
       </li>
     }
   </ul>
