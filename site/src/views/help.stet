@@ -19,7 +19,8 @@ pub view Help(on.close) {
       "Each ancestor recalls the most similar thing in their own life. They urge what went well and "
       "warn against what went badly. Their own times are on their grave, with whatever has changed "
       "struck out. A choice wins 1 standing if more of them urge it than warn against it, and costs "
-      "1 if it's the other way round."
+      "1 if it's the other way round. A small line under a memory names those who urged that choice "
+      "or warned against it at the time, for as long as you remember them."
     </p>
     <h3>"Three names"</h3>
     <p>
