@@ -96,6 +96,11 @@ pub fn custom(voices: [Advice], way: Way) -> Int {
 // under the floor all through it, and would say the same again. The forgotten can't be asked, so
 // their advice goes with them.
 pub fn who_said(lineage: Lineage, life: Int, memory: Memory, stance: Stance) -> List<Life> {
+  claim every i in 1..result.size { result[i - 1].number < result[i].number }
+
+  // Nobody is named who is forgotten, or who wasn't dead yet.
+  claim every named in result { lineage.ancestors.has(named) and named.number < life }
+
   lineage.ancestors.filter(
     ancestor => ancestor.number < life
       and advise(ancestor, memory.matter) is some(advice)
@@ -106,6 +111,9 @@ pub fn who_said(lineage: Lineage, life: Int, memory: Memory, stance: Stance) -> 
 
 // The line that goes with one of this life's memories, if there's anyone to name.
 pub fn whose_word(lineage: Lineage, life: Int, memory: Memory) -> Text? {
+  claim (result is none)
+    == every stance: Stance { who_said(lineage, life, memory, stance).is_empty() }
+
   sentences = Stance.all.filter_map(stance => {
     names = try listed(who_said(lineage, life, memory, stance).map(ancestor => ancestor.name))
     match stance {

@@ -3,12 +3,12 @@ import json { Json }
 import random { Rng }
 import unicode
 import ./chance
-import ./counsel { Advice, counsel, custom, is_true_to }
+import ./counsel { Advice, Stance, advise, counsel, custom, is_true_to, who_said }
 import ./estate { Answer, Bequest, Legacy, dues }
 import ./hearing {
   Prospect, Testimony, is_makers_own, lives_until_heard, next_hearing, price, price_in, testimony,
 }
-import ./lineage { Lineage, Memory, name_key }
+import ./lineage { Life, Lineage, Memory, name_key }
 import ./matter { Matter }
 import ./plausible { fits_hearings, fits_life, fits_stores, rings_true }
 import ./stores { Account, Entry, Store, Stores, net, reckon }
@@ -145,6 +145,9 @@ pub fn Saga.play(edit self, move: Move, luck: Int) -> Bool {
 
   // Settling a matter doesn't change a word of what was said about it.
   claim if move is :settle(_) { @voices() == before.voices() }
+
+  // Nothing that a move does depends on whose word a life took.
+  claim who_said never called
 
   // A memory is only ever made by settling the matter at hand, and says truly how that went.
   claim @lineage.living.memories == match (before.stage, move) {
@@ -326,6 +329,76 @@ pub spec fn Saga.keeps_all_of(self, earlier: Saga) -> Bool {
     and (every bequest in earlier.bequests { lives_on(bequest, @bequests) })
     and (@lineage.ancestors.has(life)
       or every memory in life.memories { @lineage.living.memories.has(memory) })
+}
+
+// A claim can't call `play`, which edits, so the two below call this.
+fn Saga.after(self, move: Move, luck: Int) -> Saga {
+  var next = self
+  _ = next.play(move, luck)
+  next
+}
+
+// A new memory's line names just those who spoke about the chosen way, for what they said.
+pub proof fn line_begins_true(before: Saga, way: Way, luck: Int, stance: Stance, named: Life) {
+  require before.stage is :facing(_)
+
+  spec after = before.after(:settle(way), luck)
+  claim after.stage is :settled(memory, _)
+    and who_said(after.lineage, after.lineage.living.number, memory, stance).has(named)
+      == (before.lineage.ancestors.has(named) and any advice in before.voices() {
+        advice.speaker == named.number and advice.memory.way == way and advice.stance == stance
+      })
+
+  if before.stage is :facing(matter) {
+    prove after.lineage.ancestors == before.lineage.ancestors
+    prove after.lineage.living.number == before.lineage.living.number
+    prove after.stage is :settled(memory, _) and memory.matter == matter and memory.way == way
+    prove before.voices() == counsel(before.lineage, matter)
+    prove every one in before.lineage.ancestors {
+      every other in before.lineage.ancestors { one.number != other.number or one == other }
+    }
+
+    prove every advice in before.voices() {
+      any ancestor in before.lineage.ancestors {
+        advise(ancestor, matter) == advice and advice.speaker == ancestor.number
+      }
+    }
+
+    prove if before.lineage.ancestors.has(named) and advise(named, matter) is some(advice) {
+      before.voices().has(advice) and advice.speaker == named.number
+    }
+  }
+}
+
+// No later move adds anyone to a line, and only forgetting someone takes them out of it.
+pub proof fn line_stays_true(
+  before: Saga,
+  move: Move,
+  luck: Int,
+  life: Int,
+  memory: Memory,
+  stance: Stance,
+  named: Life,
+) {
+  require life <= before.lineage.living.number
+
+  spec after = before.after(move, luck)
+  claim who_said(after.lineage, life, memory, stance).has(named)
+    == (who_said(before.lineage, life, memory, stance).has(named)
+      and not after.lineage.has_forgotten(named.number))
+
+  prove every one in before.lineage.ancestors {
+    every other in before.lineage.ancestors { one.number != other.number or one == other }
+  }
+
+  prove if named.number < life and after.lineage.ancestors.has(named) {
+    before.lineage.ancestors.has(named)
+  }
+
+  prove if after.lineage.ancestors.has(named) { not after.lineage.has_forgotten(named.number) }
+  prove if before.lineage.ancestors.has(named) {
+    after.lineage.ancestors.has(named) or after.lineage.has_forgotten(named.number)
+  }
 }
 
 pub type NameFault = blank | too_long | taken
