@@ -349,11 +349,11 @@ pub proof fn line_begins_true(before: Saga, way: Way, luck: Int, stance: Stance,
         advice.speaker == named.number and advice.memory.way == way and advice.stance == stance
       })
 
+  // Settling leaves the graves alone, and each voice is the advice of the one ancestor with its
+  // number.
   if before.stage is :facing(matter) {
     prove after.lineage.ancestors == before.lineage.ancestors
-    prove after.lineage.living.number == before.lineage.living.number
     prove after.stage is :settled(memory, _) and memory.matter == matter and memory.way == way
-    prove before.voices() == counsel(before.lineage, matter)
     prove every one in before.lineage.ancestors {
       every other in before.lineage.ancestors { one.number != other.number or one == other }
     }
@@ -387,6 +387,7 @@ pub proof fn line_stays_true(
     == (who_said(before.lineage, life, memory, stance).has(named)
       and not after.lineage.has_forgotten(named.number))
 
+  // A burial adds nobody older than this life, and takes out nobody who isn't forgotten.
   prove every one in before.lineage.ancestors {
     every other in before.lineage.ancestors { one.number != other.number or one == other }
   }
@@ -395,7 +396,6 @@ pub proof fn line_stays_true(
     before.lineage.ancestors.has(named)
   }
 
-  prove if after.lineage.ancestors.has(named) { not after.lineage.has_forgotten(named.number) }
   prove if before.lineage.ancestors.has(named) {
     after.lineage.ancestors.has(named) or after.lineage.has_forgotten(named.number)
   }
