@@ -49,6 +49,7 @@ A name can't be blank, or read the same as an ancestor's, whatever its capitals,
 - A name can be a blank Braille cell, differ from an ancestor's only by a look-alike letter, or hold a right-to-left override, which turns the words after it backward.
 - A browser that's killed can undo the last minute of moves, a forgetting among them.
 - Players can edit their own saves. An edit that agrees with the rest is accepted.
+- A memory's line isn't saved, but worked out again from the graves. Every build so far has picked advice in the same way, so the lines in older saves are true. A build that changed which memory is recalled, or a story's topic, people or trouble, would have to save them first.
 - A build from before there were hearings can't read a game that's at one or has left, and in any other it reopens what has been answered.
 
 ## The rules that it keeps
@@ -59,6 +60,8 @@ These hold for any moves in any order, and any luck:
 
 - **An ancestor cites only the life that you played.** A memory is made only by settling the matter at hand, and records the way that you chose and how it went. A life keeps its name and its times from its first matter to its grave, a burial changes nothing in it, and advice is always one of the speaker's own memories.
 - **They urge what went well, and warn against what went badly.** The memory that they pick is one of the most like the present matter, counting 3 for the topic, 2 for the people, 2 for the kind of trouble and 1 for the very same matter. They say the same once it's settled.
+- **A memory's line names an ancestor only for what they really said about that choice at that matter.** When the matter is settled, those picked as having urged or warned are just those who did, eldest first. No later move adds anyone, and only forgetting someone takes them out. There's a line just if there's someone to name. Putting the names into sentences, and showing each line with the right memory, are only tested.
+- **The lines change no advice, store, tally or ending.** No move ever works one out.
 - **No more than three ever speak,** and everyone who is remembered speaks once on every matter. Nobody is forgotten while there's room, and a fourth burial has to forget one.
 - **A forgotten ancestor's advice is gone.** Only the one you choose is forgotten, and they never speak or come back.
 - **Their walls and obligations remain.** None is ever removed from the mound, or made twice. As each new life begins, every wall that's still held gives 1, every unpaid oath takes 1, and each kind of hard time takes 2.
@@ -85,7 +88,8 @@ That isn't a replay, since nothing is kept of the forgotten. An edit that agrees
 
 - All that the page shows: the words of the advice and the hearings, the figures, the rank of the ending, the picture and the layers of the mound. Page tests read these back, play all eight lives, and try double clicks, reloads, a second tab, full storage, a damaged save, and wide names in narrow windows.
 - What the choices, the mound, the graves and the question before forgetting say is still to come. Whole games check it against what then happens, and compare hearings, dues and leaving with a plain model.
-- That games saved before there were hearings play on, or stay as they ended. Two of the saves in those tests were written by that build.
+- The words and the place of each memory's line. Whole games compare every line, after every move, with a diary of what was said at the time.
+- That games saved before there were hearings play on, or stay as they ended, and that one saved before there were lines gets them. Three of the saves in those tests were written by those builds.
 - That no button changes a game that its tab wasn't showing, and that a yes counts only for the game that it was asked about. The tab catches up instead. If the newer save is one that it can't read, it plays on, and keeps that text under "saga.unread". A browser has no lock on its storage, so one of two saves within a few milliseconds may still be lost.
 - That a forgotten name and its memories are gone from the page and from the saved text, and that the name isn't suggested again.
 - The odds of each matter, which of two equally like memories is recalled, and the rules for names.
