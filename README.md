@@ -56,27 +56,28 @@ A name can't be blank, or read the same as an ancestor's, whatever its capitals,
 
 ### Proved
 
-These hold for any moves in any order, and any luck:
+The proofs are about the game's rules, and hold for any moves in any order, and any luck. Three jobs around those rules are only tested: that each button makes the move that it names, that the page draws what the rules give it, and that a game is saved and read back as it was.
 
-- **An ancestor cites only the life that you played.** A memory is made only by settling the matter at hand, and records the way that you chose and how it went. A life keeps its name and its times from its first matter to its grave, a burial changes nothing in it, and advice is always one of the speaker's own memories.
-- **They urge what went well, and warn against what went badly.** The memory that they pick is one of the most like the present matter, counting 3 for the topic, 2 for the people, 2 for the kind of trouble and 1 for the very same matter. They say the same once it's settled.
-- **A memory's line names an ancestor only for what they really said about that choice at that matter.** When the matter is settled, those picked as having urged or warned are just those who did, eldest first. No later move adds anyone, and only forgetting someone takes them out. There's a line just if there's someone to name. Putting the names into sentences, and showing each line with the right memory, are only tested.
-- **The lines change no advice, store, tally or ending.** No move ever works one out.
-- **No more than three ever speak,** and everyone who is remembered speaks once on every matter. Nobody is forgotten while there's room, and a fourth burial has to forget one.
-- **A forgotten ancestor's advice is gone.** Only the one you choose is forgotten, and they never speak or come back.
+- **An ancestor cites only the life that you played.** A memory is made only by settling a matter, and records the way that was chosen and how it went. A life takes its name, its times and its memories to the grave unchanged, and advice is always one of the speaker's own memories.
+- **They urge what went well, and warn against what went badly.** None of their other memories is more like the present matter. Likeness counts 3 for the same topic, 2 for the same people, 2 for the same kind of trouble and 1 for the very same matter. Settling the matter doesn't change what they said.
+- **A memory's line names an ancestor only for what they really said about that choice at that matter.** It starts with everyone who urged that choice or warned against it, eldest first. Nobody is added later, and only the forgotten drop out. With nobody to name, there's no line. Putting the names into the right sentences is only tested.
+- **The lines change no advice, store, tally or ending.**
+- **No more than three ever speak,** and everyone who is remembered speaks once on every matter. Nobody is forgotten while there's room, and each burial from the fourth on has to forget one.
+- **A forgotten ancestor's advice is gone.** Only the one who is chosen is forgotten, and no move brings them back or lets them speak.
 - **Their walls and obligations remain.** None is ever removed from the mound, or made twice. As each new life begins, every wall that's still held gives 1, every unpaid oath takes 1, and each kind of hard time takes 2.
-- **A wall or an oath stops only by your answer at its one hearing, or on leaving.** Forgetting never ends one, and what has ended stays ended. Its hearing comes four lives after its maker's, after the fourth matter and in the order made, and no funeral begins while one is waiting. Either answer is allowed, and changes no memory and no tally.
-- **Only a remembered maker bears witness, and only to what they really did.** They speak just if they're remembered, and tell their own memory of the choice that left it. Nobody gives advice at a hearing.
-- **The price that the page is given to show is the price that you pay,** for an answer, for the heir's dues and for each forgetting at the eighth funeral. An answer comes to what the table above says. Leaving ends all that still holds, and comes to the sum of those prices, with the three names carried as witnesses.
-- **The stores change only by the account that's listed,** between 0 and 12, with any shortfall taken from kin. A matter's account comes to its stake, the standing for heeding or defying the dead, and the price of any wall or oath. The tally at the end counts what happened.
-- **A life has four matters, and the house leaves after the eighth life.** The hearth goes cold instead just when no kin are left, even by leaving.
-- **The heir gets the times that the funeral foretold.** They're the founder's for the second life. After that one tide turns, and never the one that turned last.
-- **There's always a matter to deal.** A life meets all three topics before it repeats one, and never meets a matter twice, or one that has already left a wall or an obligation.
+- **A wall or an oath stops only by your answer at its one hearing, or on leaving.** Forgetting never ends one, and what has ended stays ended. Hearings come four lives after the maker's, between the fourth matter and the funeral, in the order made. Either answer is allowed, and changes no memory and no tally.
+- **Only a remembered maker bears witness, and only to what they really did.** A maker who is remembered always speaks, and tells their own memory of making it. Nobody gives advice at a hearing.
+- **A price that's worked out beforehand is the price that you pay,** for an answer at a hearing, for the heir's dues and for each forgetting at the eighth funeral. An answer costs what the table above says. Leaving pays every unpaid oath and gives up every wall at those prices, with the three names carried as witnesses.
+- **The stores change only by the account that's listed.** Each stays between 0 and 12, and any shortfall is taken from kin. A matter's account comes to the 2 that it wins or loses, the standing for heeding or defying the dead, and the price of any wall or oath.
+- **The ending's tally is true:** how many matters went well, how often you heeded the dead, and how often that went badly. The ending's rank, and its count of burials, walls and cords, are only tested.
+- **A life has four matters, and the house leaves after the eighth life.** The hearth goes cold instead if no kin are left, even by leaving, and for no other reason.
+- **The heir gets the times that the funeral foretold.** The second life has the founder's. After that, just one of the rain, the town and the paths changes with each life, and never the same one twice running.
+- **There's always a next matter.** A life meets all three topics before it repeats one. It never meets a matter twice, or one that has already left a wall or an oath.
 - **Every matter has a choice that goes well and one that goes badly,** whatever the times.
-- **No move panics,** and a move is refused only if it's out of turn, has a faulty name, or forgets someone who can't be forgotten.
-- **The page asks before it takes anything from a game that's still going.** Unless its dialog got a yes, what it saves has every ancestor, memory, wall and oath of the game that it set out from. Only `save` in game.stet writes the saved game. This rests on Stet's experimental model of a page. That the dialog names the right person, and that no newer game is overwritten, are only tested.
+- **No move crashes the rules.** They refuse a move only if it's out of turn, has a faulty name, or forgets someone who can't be forgotten.
+- **The page asks before it forgets anyone, or abandons a house that's still going.** It doesn't ask before any other move, even giving up a wall. What's proved is that some question got a yes first. That it was the right question, and that no newer game is overwritten, are only tested. This proof rests on Stet's experimental model of a page.
 
-The proofs stop at the values that the page is given to draw, and no claim says what it draws. They take the stories and the tables as written, including which times each choice needs. Looking those up (`Story.choice`, `Matter.goes_well`), knowing the founder's first matter (`is_founding`), knowing which hearing is on show (`bequest_at_hand`) and judging a name (`Saga.name_fault`) are shared by the claims and the code, so they're only tested.
+The proofs take the stories and the tables as written, including which times each choice needs. They also trust these helpers, which are only tested: looking up a choice and how it goes (`Story.choice`, `Matter.goes_well`), knowing the founder's first matter (`is_founding`), knowing which hearing is on show (`bequest_at_hand`) and judging a name (`Saga.name_fault`).
 
 ### Checked as a saved game is read
 
