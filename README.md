@@ -8,10 +8,6 @@ A short game in a web page, drawn in HTML and SVG. You lead one house in Reedmou
 
 It's written in Stet, whose pages are experimental, and it has only been tried in Chromium.
 
-## A question for the owner
-
-- **Should a line show that someone forgotten once spoke?** The ticket for "Ama urged it." doesn't mention forgetting, and SPEC.md says that a forgotten ancestor's advice is gone. So they drop out of every line: once Ama is forgotten, "Ama and Eshi urged it." reads "Eshi urged it.", and "Ama urged it." isn't shown. Saying "Someone urged it." would mean keeping a little of their advice.
-
 ## How to play
 
 Name a life, and settle its four matters of grain, marriage and walls with an open hand, a closed hand or joined hands. How a choice turns out depends on the times that are written in the sky, and not on luck. From the third life on, one of them changes with each life.
