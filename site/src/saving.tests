@@ -1,8 +1,9 @@
 // Several tabs, and storage that fills up and is freed.
 import json
 import test_tabs { BrowserTab, css, open_tab }
-import ./fixtures { forget, open_game, saved_game }
+import ./fixtures { as_dunu, forget, hardest, open_game, saved_game }
 import ./rules/chronicle { facing }
+import ./rules/players { play_until }
 
 with test_tabs
 
@@ -51,4 +52,65 @@ test "with no second tab, an unsaved move stands, and the next move saves the wh
   tab.reload()
   expect heading(tab) == next and tab.count(css(".choice")) == 3
   expect saved_game(tab).lineage.living.memories.map(memory => memory.way) == [:open]
+}
+
+// An `unheard` save comes from a third tab while these two are frozen.
+type Event = nothing | dismissal | unheard_save | clearing | unheard_clearing
+
+// Something happens, and then one of two tabs makes a move.
+data Turn { event: Event, is_full: Bool, is_in_second: Bool, starts_over: Bool }
+
+fn stored(tab: BrowserTab) -> Text? { tab.stored(:local, "saga") }
+
+fn shown(tab: BrowserTab) -> List<Text> { tab.texts(css(".stores, main")) }
+
+fn shown_on_opening() -> List<Text> {
+  tab = open_tab("/")
+  texts = shown(tab)
+  tab.close()
+  texts
+}
+
+const first_move = ".actions .primary, .choice:first-of-type, .grave:first-child .forget"
+
+fn take_turn(tab: BrowserTab, turn: Turn) {
+  tab.click(if turn.starts_over { "Start over" } else { css(first_move) })
+  if tab.count(css("dialog .danger")) > 0 { tab.click(css("dialog .danger")) }
+}
+
+test "with room a move is saved, unless its tab is behind and catches up" (turns: [Turn; 6]) {
+  set_time_limit(120s)
+  tabs = [open_game(as_dunu(:dead(hardest))), open_tab("/")]
+
+  // What was in storage when each tab last showed the saved game.
+  var known = tabs.map(stored)
+  for number, turn in turns {
+    place = if turn.is_in_second { 1 } else { 0 }
+    tab = tabs[place]
+    tab.set_storage_full(false)
+    match turn.event {
+      :nothing => {}
+      :dismissal => if tab.is_visible("Dismiss") { tab.click("Dismiss") }
+      :unheard_save => {
+        newer = play_until(:seer, 0, saga => saga.tally.settled == number + 1)
+        tab.store(:local, "saga", json.encode(newer), is_heard: false)
+      }
+      :clearing | :unheard_clearing =>
+        tab.store(:local, "saga", none, is_heard: turn.event == :clearing)
+    }
+
+    (before, was_shown, was_saved) = (stored(tab), shown(tab), shown_on_opening())
+    if was_shown == was_saved { known[place] = before }
+    tab.set_storage_full(turn.is_full)
+    take_turn(tab, turn)
+    if before is not none and before != known[place] {
+      expect stored(tab) == before and shown(tab) == was_saved
+    } else if before is not none and not turn.starts_over {
+      expect shown(tab) != was_shown
+    }
+
+    is_saved = shown(tab) == shown_on_opening()
+    expect turn.is_full or (is_saved and not tab.screen().contains(warning))
+    if is_saved { known[place] = stored(tab) }
+  }
 }
