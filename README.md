@@ -33,6 +33,8 @@ After the eighth funeral's forgetting, the house leaves. It pays every unpaid oa
 
 You can see all this coming. A choice and the mound say when a wall or an oath will be heard, or that it's settled on leaving. At a funeral each grave lists what its owner could still witness, and the question before forgetting names it. A funeral lists the heir's dues, with walls and oaths in the order made and then hard times. The eighth shows the stores that each forgetting would leave.
 
+If a move can't be saved, the page says so and plays on, and the next move that has room saves the whole game. But if another tab has saved a game meanwhile, this tab catches up with that one, and its own unsaved moves go.
+
 A game that was saved before there were hearings plays on. A hearing whose moment has passed is skipped, and leaving settles it. A finished game stays as it ended.
 
 A name can't be blank, or read the same as an ancestor's, whatever its capitals, extra spaces or invisible characters. The game never suggests a name twice in one house, but you may type a forgotten one again. One that you typed yourself may by chance be suggested later, since nothing is kept of it.
@@ -88,6 +90,7 @@ That isn't a replay, since nothing is kept of the forgotten. An edit that agrees
 - The words and the place of each memory's line. Whole games compare every line, after every move, with a diary of what was said at the time.
 - That games saved before there were hearings play on, or stay as they ended, and that one saved before there were lines gets them. Three of the saves in those tests were written by those builds.
 - That no button changes a game that its tab wasn't showing, and that a yes counts only for the game that it was asked about. The tab catches up instead. If the newer save is one that it can't read, it plays on, and keeps that text under "saga.unread". A browser has no lock on its storage, so one of two saves within a few milliseconds may still be lost.
+- That while there's room, every move is saved or its tab catches up, even after a save has failed. Two tabs take turns at random, while storage fills, is freed, is cleared and is written behind their backs.
 - That a forgotten name and its memories are gone from the page and from the saved text, and that the name isn't suggested again.
 - The odds of each matter, which of two equally like memories is recalled, and the rules for names.
 - The balance. Measured over 10,000 simulated games each, a player who weighs advice against the times lasts about 71 games in 100 by keeping their witnesses, 63 by forgetting at random, and 54 by forgetting their witnesses. Forgetting at random, one who simply obeys the advice lasts 18, and one whose every matter goes well lasts 98, since oaths can still ruin them. All of these pay an oath unless that takes the last of the kin, and keep a wall only if it has a witness. The tests repeat this on 100 or 500 games.

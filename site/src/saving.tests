@@ -1,5 +1,6 @@
 // Several tabs, and storage that fills up and is freed.
 import json
+import random
 import test_tabs { BrowserTab, css, open_tab }
 import ./fixtures { as_dunu, forget, hardest, open_game, saved_game }
 import ./rules/chronicle { facing }
@@ -54,63 +55,75 @@ test "with no second tab, an unsaved move stands, and the next move saves the wh
   expect saved_game(tab).lineage.living.memories.map(memory => memory.way) == [:open]
 }
 
-// An `unheard` save comes from a third tab while these two are frozen.
-type Event = nothing | dismissal | unheard_save | clearing | unheard_clearing
+test "a tab that couldn't save catches up as soon as it hears, and warns if it fails again" {
+  tab = with_an_unsaved_move(true)
+  open_tab("/").click(css(".way-closed"))
+  expect heading(tab) == "It went well" and not tab.screen().contains(warning)
+  tab.set_storage_full(true)
+  tab.click("Let the years pass")
+  expect tab.screen().contains(warning)
+}
 
-// Something happens, and then one of two tabs makes a move.
-data Turn { event: Event, is_full: Bool, is_in_second: Bool, starts_over: Bool }
+test "a tab that couldn't save takes the place of a save that's gone or can't be read" {
+  text = each<Str?>(none, "damaged")
+  tab = with_an_unsaved_move(true)
+  tab.store(:local, "saga", text)
+  tab.click("Let the years pass")
+  expect saved_game(tab).lineage.living.memories.map(memory => memory.way) == [:open]
+  expect tab.stored(:local, "saga.unread") == text
+}
+
+// What comes before a move. The two tabs miss an `unheard` one, as they would if they were frozen.
+type Event = nothing | dismissal | unheard_save | clearing | unheard_clearing
 
 fn stored(tab: BrowserTab) -> Text? { tab.stored(:local, "saga") }
 
 fn shown(tab: BrowserTab) -> List<Text> { tab.texts(css(".stores, main")) }
 
-fn shown_on_opening() -> List<Text> {
-  tab = open_tab("/")
-  texts = shown(tab)
-  tab.close()
-  texts
+// What a reload of `tab` would show. `mirror` is in another browser.
+fn shown_on_reload(tab: BrowserTab, mirror: BrowserTab) -> List<Text> {
+  mirror.store(:local, "saga", stored(tab))
+  shown(mirror)
 }
 
 const first_move = ".actions .primary, .choice:first-of-type, .grave:first-child .forget"
 
-fn take_turn(tab: BrowserTab, turn: Turn) {
-  tab.click(if turn.starts_over { "Start over" } else { css(first_move) })
-  if tab.count(css("dialog .danger")) > 0 { tab.click(css("dialog .danger")) }
-}
-
-test "with room a move is saved, unless its tab is behind and catches up" (turns: [Turn; 6]) {
+test "with room a move is saved, unless its tab is behind and catches up" {
   set_time_limit(120s)
+  var rng = random.new(each(0..6))
   tabs = [open_game(as_dunu(:dead(hardest))), open_tab("/")]
+  mirror = open_tab("/", browser: "mirror")
 
   // What was in storage when each tab last showed the saved game.
   var known = tabs.map(stored)
-  for number, turn in turns {
-    place = if turn.is_in_second { 1 } else { 0 }
+  for turn in 1..=25 {
+    (place, is_full, starts_over) = (rng.below(2), rng.below(2) == 0, rng.below(8) == 0)
     tab = tabs[place]
     tab.set_storage_full(false)
-    match turn.event {
+    match if rng.below(2) == 0 { Event.nothing } else { Event.all[rng.below(Event.all.size)] } {
       :nothing => {}
       :dismissal => if tab.is_visible("Dismiss") { tab.click("Dismiss") }
       :unheard_save => {
-        newer = play_until(:seer, 0, saga => saga.tally.settled == number + 1)
+        newer = play_until(:seer, 0, saga => saga.tally.settled == turn)
         tab.store(:local, "saga", json.encode(newer), is_heard: false)
       }
-      :clearing | :unheard_clearing =>
-        tab.store(:local, "saga", none, is_heard: turn.event == :clearing)
+      :clearing => tab.store(:local, "saga", none)
+      :unheard_clearing => tab.store(:local, "saga", none, is_heard: false)
     }
 
-    (before, was_shown, was_saved) = (stored(tab), shown(tab), shown_on_opening())
+    (before, was_shown, was_saved) = (stored(tab), shown(tab), shown_on_reload(tab, mirror))
     if was_shown == was_saved { known[place] = before }
-    tab.set_storage_full(turn.is_full)
-    take_turn(tab, turn)
+    tab.set_storage_full(is_full)
+    tab.click(if starts_over { "Start over" } else { css(first_move) })
+    if tab.count(css("dialog .danger")) > 0 { tab.click(css("dialog .danger")) }
     if before is not none and before != known[place] {
       expect stored(tab) == before and shown(tab) == was_saved
-    } else if before is not none and not turn.starts_over {
+    } else if before is not none and not starts_over {
       expect shown(tab) != was_shown
     }
 
-    is_saved = shown(tab) == shown_on_opening()
-    expect turn.is_full or (is_saved and not tab.screen().contains(warning))
+    is_saved = shown(tab) == shown_on_reload(tab, mirror)
+    expect is_full or (is_saved and not tab.screen().contains(warning))
     if is_saved { known[place] = stored(tab) }
   }
 }
