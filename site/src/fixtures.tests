@@ -117,7 +117,19 @@ pub fn after_matters(life: Int, graves: [Int], left: [(Int, Legacy)], stores: St
   draft.read() else panic("no play could reach this")
 }
 
-// The same game at its first hearing, or at the funeral if it has none.
+// A life at its fourth matter, which could leave this. The three before it are under the floor.
+pub fn facing_last(life: Int, legacy: Legacy, stores: Stores = Stores {}) -> Saga {
+  saga = after_matters(life, [life - 3, life - 2, life - 1], [], stores)
+  var draft = json.decode<Draft>(json.encode(saga))
+  matter = choice_that_leaves(legacy).0
+  draft.lineage.living.memories.retain(memory => memory.matter != matter)
+  draft.lineage.living.memories.truncate(3)
+  draft.stage = :facing(matter)
+  draft.tally.settled -= 1
+  draft.read() else panic("no play could reach this")
+}
+
+// The game of `after_matters` at its first hearing, or at the funeral if it has none.
 pub fn life_ending(life: Int, graves: [Int], left: [(Int, Legacy)], stores: Stores) -> Saga {
   var saga = after_matters(life, graves, left, stores)
   expect saga.play(:go_on, 0)

@@ -1,0 +1,60 @@
+// What a wall or an oath is said to give and take, on its choice and in the mound.
+import json
+import test_tabs { css }
+import ../fixtures { facing_last, forget, holding, open_game, stores_shown }
+import ../rules/estate { Legacy }
+
+with test_tabs
+
+test "the eighth life's wall gives its price on leaving, whoever is forgotten" {
+  tab = open_game(facing_last(8, :storeroom))
+  wall = css(".choice", showing: "Wall off a storeroom and seal it in")
+  expect tab.texts(css(".choice .terms")) == ["A wall: −2 grain now, +3 grain on leaving"]
+  expect tab.count(css(".choice .outlook")) == 0
+  tab.click(wall)
+  expect tab.texts(css(".layer li")) == ["The storeroom wall +3 grain on leaving"]
+  tab.click("Let the years pass")
+  forget(tab, each("Eshi", "Ilka", "Oren"))
+  expect tab.texts(css(".entries li")) == ["Given up with a witness: The storeroom wall +3 grain"]
+  expect tab.texts(css(".layer li")) == ["The storeroom wall Given up"]
+}
+
+test "the seventh life's wall still gives in each later life" {
+  tab = open_game(facing_last(7, :storeroom))
+  expect tab.texts(css(".choice .terms")) == ["A wall: −2 grain now, +1 grain each later life"]
+  expect tab.texts(css(".choice .outlook")) == ["To be settled on leaving"]
+  tab.click(css(".choice", showing: "Wall off a storeroom and seal it in"))
+  expect tab.texts(css(".layer li"))
+    == ["The storeroom wall +1 grain each life To be settled on leaving"]
+}
+
+test "on leaving, an oath takes from its own store, and every wall gives grain" {
+  (legacy, label, terms, entry) = each<(Legacy, Str, Str, Str)>(
+    (
+      :promised_child,
+      "Join the houses, and owe them a child each life",
+      "An oath: +3 kin now, −2 kin on leaving",
+      "Paid with a witness: A child to marry a Leopard −2 kin",
+    ),
+    (
+      :roof_room,
+      "Build a roof room, and keep them both",
+      "A wall: −2 grain now, +3 grain on leaving",
+      "Given up with a witness: The room on the roof +3 grain",
+    ),
+  )
+  tab = open_game(facing_last(8, legacy))
+  expect tab.has_text(css(".choice", showing: label), terms)
+  tab.click(css(".choice", showing: label))
+  tab.click("Let the years pass")
+  forget(tab, "Ilka")
+  expect tab.texts(css(".entries li")) == [entry]
+}
+
+test "a house that goes cold in its eighth life is promised nothing by that life's wall" {
+  tab = open_game(facing_last(8, :storeroom, stores: holding(0, 1, 0)))
+  tab.click(css(".choice", showing: "Wall off a storeroom and seal it in"))
+  tab.click("Let the years pass")
+  expect tab.texts(css("#telling")) == ["The hearth goes cold"]
+  expect tab.texts(css(".layer li")) == ["The storeroom wall"]
+}
