@@ -84,7 +84,7 @@ const eras = [
   Times { is_dry: true, has_empty_paths: true },
 ]
 
-fn choice_that_leaves(legacy: Legacy) -> (Matter, Way) {
+pub fn choice_that_leaves(legacy: Legacy) -> (Matter, Way) {
   Matter.all
       .flat_map(matter => Way.all.map(way => (matter, way)))
       .first_where(((matter, way)) => matter.story.choice(way).leaves == legacy)

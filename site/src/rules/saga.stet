@@ -331,7 +331,7 @@ pub spec fn Saga.keeps_all_of(self, earlier: Saga) -> Bool {
       or every memory in life.memories { @lineage.living.memories.has(memory) })
 }
 
-// A claim can't call `play`, which edits, so the two below call this.
+// A claim can't call `play`, which edits, so the proofs below call this.
 fn Saga.after(self, move: Move, luck: Int) -> Saga {
   var next = self
   _ = next.play(move, luck)
@@ -478,6 +478,24 @@ pub fn Saga.prospect(self, bequest: Bequest) -> Prospect? {
   life = bequest.maker + lives_until_heard
   soonest = @lineage.living.number + (if @stage is :dead(_) { 1 } else { 0 })
   if bequest.answer is none and soonest <= life <= lives { :heard_in(life) } else { :on_leaving }
+}
+
+// What a wall or an oath is said to give or take once its maker has died.
+pub type Promise = each_life(Entry) | on_leaving(Entry)
+
+pub fn promise(bequest: Bequest) -> Promise { :each_life(bequest.legacy.lasting_entry()) }
+
+// Whoever is forgotten, the maker's burial brings just what was promised. That's for each life if a
+// life follows, and for leaving if none does.
+pub proof fn promise_is_kept(before: Saga, bequest: Bequest, forgotten: Int?, luck: Int) {
+  require before.stage is :dead(_) and before.lineage.can_bury(forgotten)
+  require before.bequests.has(bequest) and bequest.maker == before.lineage.living.number
+
+  spec after = before.after(:bury(forgotten), luck)
+  claim after.stage.account() is some(account) and match promise(bequest) {
+    :each_life(entry) => account.entries.has(entry) and after.lineage.living.number <= 8
+    :on_leaving(entry) => account.entries.has(entry) and after.lineage.living.number > 8
+  }
 }
 
 // What this life made that will still come up, and when.

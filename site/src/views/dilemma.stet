@@ -5,7 +5,7 @@ import ../rules/counsel { Stance, custom }
 import ../rules/estate { Bequest, Legacy }
 import ../rules/lineage { Memory }
 import ../rules/matter { Matter }
-import ../rules/saga { matters_in_a_life, stakes }
+import ../rules/saga { matters_in_a_life, promise, stakes }
 import ../rules/stores { Account }
 import ../rules/story { Way }
 import ./parts { Amount, Entries, outlook, way_icon }
@@ -58,16 +58,25 @@ view Whisper(speaker: Int, stance: Stance) {
 }
 
 view Terms(legacy: Legacy) {
-  (now, later) = (legacy.first_entry(), legacy.lasting_entry())
+  now = legacy.first_entry()
+  bequest = Bequest { legacy, maker: game.living.number }
 
   <span class="terms">
     if legacy.kind == :wall { "A wall: " } else { "An oath: " }
     <Amount store={now.store} amount={now.amount}/>
     " now, "
-    <Amount store={later.store} amount={later.amount}/>
-    " each later life"
+    match promise(bequest) {
+      :each_life(later) => {
+        <Amount store={later.store} amount={later.amount}/>
+        " each later life"
+      }
+      :on_leaving(later) => {
+        <Amount store={later.store} amount={later.amount}/>
+        " on leaving"
+      }
+    }
   </span>
-  if game.current.prospect(Bequest { legacy, maker: game.living.number }) is some(prospect) {
+  if game.current.prospect(bequest) is some(prospect) {
     <span class="outlook">{outlook(prospect)}</span>
   }
 }

@@ -1,7 +1,7 @@
 // What a wall or an oath is said to give and take, on its choice and in the mound.
 import json
 import test_tabs { css }
-import ../fixtures { facing_last, forget, holding, open_game, stores_shown }
+import ../fixtures { choice_that_leaves, facing_last, forget, holding, open_game, stores_shown }
 import ../rules/estate { Legacy }
 
 with test_tabs
@@ -52,9 +52,28 @@ test "on leaving, an oath takes from its own store, and every wall gives grain" 
 }
 
 test "a house that goes cold in its eighth life is promised nothing by that life's wall" {
-  tab = open_game(facing_last(8, :storeroom, stores: holding(0, 1, 0)))
-  tab.click(css(".choice", showing: "Wall off a storeroom and seal it in"))
+  tab = open_game(facing_last(8, :own_wall, stores: holding(0, 1, 0)))
+  tab.click(css(".way-closed"))
   tab.click("Let the years pass")
   expect tab.texts(css("#telling")) == ["The hearth goes cold"]
-  expect tab.texts(css(".layer li")) == ["The storeroom wall"]
+  expect tab.texts(css(".layer li")) == ["The thick west wall"]
+}
+
+test "every wall and oath brings what its terms and the mound said, when they said" {
+  set_time_limit(120s)
+  (life, legacy) = (each(7, 8), Legacy.all[each(0..14)])
+  tab = open_game(facing_last(life, legacy, stores: holding(9, 9, 9)))
+  choice = ".way-{choice_that_leaves(legacy).1.name}"
+  terms = tab.texts(css("{choice} .terms"))[0]
+  tab.click(css(choice))
+  now = tab.texts(css(".entries .amount"))
+  in_mound = tab.texts(css(".layer li"))[0]
+  tab.click("Let the years pass")
+  forget(tab, "Ilka")
+  later = tab.texts(css(".entries li:first-child .amount"))[0]
+  expect tab.has_text(css(".entries li:first-child"), legacy.title)
+  has_left = tab.is_visible("The house has lasted")
+  expect terms.ends_with(", {later} {if has_left { "on leaving" } else { "each later life" }}")
+  expect now.any(amount => terms.contains(": {amount} now,"))
+  expect in_mound.contains(" {later} {if has_left { "on leaving" } else { "each life" }}")
 }
