@@ -31,7 +31,7 @@ From the fourth death on, each burial rebuilds the house, and you choose which o
 
 After the eighth funeral's forgetting, the house leaves. It pays every unpaid oath and gives up every wall that it still holds, at the prices above and in one account, with the three names that it carries as witnesses. If that leaves no kin, the hearth goes cold. Otherwise the ending is ranked on the stores that remain.
 
-You can see all this coming. A choice and the mound say when a wall or an oath will be heard, or that it's settled on leaving. At a funeral each grave lists what its owner could still witness, and the question before forgetting names it. A funeral lists the heir's dues, with walls and oaths in the order made and then hard times. The eighth shows the stores that each forgetting would leave.
+You can see all this coming. A choice and the mound say when a wall or an oath will be heard, or that it's settled on leaving. What the eighth life makes has no later life to give or take in, so they show its price on leaving instead, as in "A wall: −2 grain now, +3 grain on leaving". At a funeral each grave lists what its owner could still witness, and the question before forgetting names it. A funeral lists the heir's dues, with walls and oaths in the order made and then hard times. The eighth shows the stores that each forgetting would leave.
 
 If a move can't be saved, the page says so and plays on, and the next move that has room saves the whole game. But if another tab has saved a game meanwhile, this tab catches up with that one, and its own unsaved moves go.
 
@@ -66,6 +66,7 @@ The proofs are about the game's rules, and hold for any moves in any order, and 
 - **A wall or an oath stops only by your answer at its one hearing, or on leaving.** Forgetting never ends one, and what has ended stays ended. Hearings come four lives after the maker's, between the fourth matter and the funeral, in the order made. Either answer is allowed, and changes no memory and no tally.
 - **Only a remembered maker bears witness, and only to what they really did.** A maker who is remembered always speaks, and tells their own memory of making it. Nobody gives advice at a hearing.
 - **A price that's worked out beforehand is the price that you pay,** for an answer at a hearing, for the heir's dues and for each forgetting at the eighth funeral. An answer costs what the table above says. Leaving pays every unpaid oath and gives up every wall at those prices, with the three names carried as witnesses.
+- **A wall or an oath brings what was promised for it,** at its maker's burial, whoever is forgotten. The promise is for each life if a life follows, and for leaving if none does. That a choice and the mound put it in the right words is only tested.
 - **The stores change only by the account that's listed.** Each stays between 0 and 12, and any shortfall is taken from kin. A matter's account comes to the 2 that it wins or loses, the standing for heeding or defying the dead, and the price of any wall or oath.
 - **The ending's tally is true:** how many matters went well, how often you heeded the dead, and how often that went badly. The ending's rank, and its count of burials, walls and cords, are only tested.
 - **A life has four matters, and the house leaves after the eighth life.** The hearth goes cold instead if no kin are left, even by leaving, and for no other reason.

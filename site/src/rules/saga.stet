@@ -483,7 +483,12 @@ pub fn Saga.prospect(self, bequest: Bequest) -> Prospect? {
 // What a wall or an oath is said to give or take once its maker has died.
 pub type Promise = each_life(Entry) | on_leaving(Entry)
 
-pub fn promise(bequest: Bequest) -> Promise { :each_life(bequest.legacy.lasting_entry()) }
+pub fn promise(bequest: Bequest) -> Promise {
+  if bequest.maker < lives { return :each_life(bequest.legacy.lasting_entry()) }
+
+  // The last life can't be forgotten, so it's always there to bear witness.
+  :on_leaving(price(bequest.legacy, :end, true))
+}
 
 // Whoever is forgotten, the maker's burial brings just what was promised. That's for each life if a
 // life follows, and for leaving if none does.

@@ -60,23 +60,17 @@ view Whisper(speaker: Int, stance: Stance) {
 view Terms(legacy: Legacy) {
   now = legacy.first_entry()
   bequest = Bequest { legacy, maker: game.living.number }
+  promised = promise(bequest)
+  :each_life(later) | :on_leaving(later) = promised
 
   <span class="terms">
     if legacy.kind == :wall { "A wall: " } else { "An oath: " }
     <Amount store={now.store} amount={now.amount}/>
     " now, "
-    match promise(bequest) {
-      :each_life(later) => {
-        <Amount store={later.store} amount={later.amount}/>
-        " each later life"
-      }
-      :on_leaving(later) => {
-        <Amount store={later.store} amount={later.amount}/>
-        " on leaving"
-      }
-    }
+    <Amount store={later.store} amount={later.amount}/>
+    if promised is :each_life(_) { " each later life" } else { " on leaving" }
   </span>
-  if game.current.prospect(bequest) is some(prospect) {
+  if promised is :each_life(_) and game.current.prospect(bequest) is some(prospect) {
     <span class="outlook">{outlook(prospect)}</span>
   }
 }

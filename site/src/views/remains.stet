@@ -4,6 +4,7 @@ import ../game
 import ../pictures/stratum { Stratum }
 import ../rules/estate { Bequest }
 import ../rules/hearing { verdict }
+import ../rules/saga { promise }
 import ./parts { Amount, kind_icon, ordinal, outlook }
 
 pub view Remains() {
@@ -57,17 +58,20 @@ view Layer(number: Int, left: [Bequest]) {
 
 view Find(bequest: Bequest) {
   legacy = bequest.legacy
-  entry = legacy.lasting_entry()
+  promised = promise(bequest)
+  prospect = game.current.prospect(bequest)
 
   <li class.ended={not bequest.holds()}>
     <Icon name={kind_icon(legacy.kind)}/>
     <span>"{legacy.title} "</span>
-    if bequest.holds() {
+    if promised is :each_life(entry) and bequest.holds() {
       <small><Amount store={entry.store} amount={entry.amount}/>" each life"</small>
+    } else if promised is :on_leaving(entry) and prospect is not none {
+      <small><Amount store={entry.store} amount={entry.amount}/>" on leaving"</small>
     }
     if bequest.answer is some(answer) { <small>" {verdict(legacy.kind, answer)}"</small> }
-    if game.current.prospect(bequest) is some(prospect) {
-      <small class="outlook">" {outlook(prospect)}"</small>
+    if promised is :each_life(_) and prospect is some(coming) {
+      <small class="outlook">" {outlook(coming)}"</small>
     }
   </li>
 }

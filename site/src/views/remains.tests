@@ -55,7 +55,8 @@ test "the mound marks each answer, and what's kept waits for the leaving" {
 
 test "what's too late for a hearing, or has missed it, is marked once the house has left" {
   tab = open_game(last_funeral(holding(4, 9, 8)))
-  expect tab.texts(css(".layer .outlook")) == List.filled(4, "To be settled on leaving")
+  expect tab.texts(css(".layer .outlook")) == List.filled(3, "To be settled on leaving")
+  expect tab.texts(css(".life-8 li")) == ["The drying wall +3 grain on leaving"]
   forget(tab, "Oren")
   expect tab.texts(css(".layer li small")) == ["Given up", "Paid", "Given up", "Paid"]
 }
