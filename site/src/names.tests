@@ -1,0 +1,30 @@
+// Names that hold characters which can't be seen.
+import json
+import test_tabs { css }
+import ./fixtures { open_game, open_saved }
+import ./rules/chronicle { chronicle_at }
+
+with test_tabs
+
+const unseen: List<Char> = ['\u{fff9}', '\u{fffa}', '\u{fffb}', '\u{fffc}', '\u{2800}']
+
+test "an unseen character is no name, and doesn't make an ancestor's name a new one" {
+  tab = open_game(chronicle_at(2, stage => stage is :born(_)))
+  for char in unseen {
+    tab.type("Your name", "Ama{char}")
+    expect tab.texts(css("#name-fault")) == ["Someone under the floor still answers to that."]
+    tab.type("Your name", "{char}")
+    expect tab.texts(css("#name-fault")) == ["You'll need a name to be remembered by."]
+  }
+}
+
+test "a game that was saved with such a name in a grave plays on" {
+  char = unseen[each(0..5)]
+  saved = json.encode(chronicle_at(3, stage => stage is :born(_)))
+  tab = open_saved(saved.replace("Eshi", each("Ama{char}", "{char}")))
+  expect tab.count(css(".grave")) == 2
+  tab.click("Climb down the ladder")
+  tab.click(css(".way-open"))
+  tab.reload()
+  expect tab.is_visible("Let the years pass") and tab.count(css(".verdict")) == 2
+}
