@@ -37,14 +37,14 @@ If a move can't be saved, the page says so and plays on, and the next move that 
 
 A game that was saved before there were hearings plays on. A hearing whose moment has passed is skipped, and leaving settles it. A finished game stays as it ended.
 
-A name can't be blank, or read the same as an ancestor's, whatever its capitals, extra spaces or invisible characters. The game never suggests a name twice in one house, but you may type a forgotten one again. One that you typed yourself may by chance be suggested later, since nothing is kept of it.
+A name can't be blank, or read the same as an ancestor's, whatever its capitals, extra spaces or invisible characters. U+FFF9 to U+FFFC are dropped from a name, and a blank Braille cell becomes a space. The game never suggests a name twice in one house, but you may type a forgotten one again. One that you typed yourself may by chance be suggested later, since nothing is kept of it.
 
 ## Limits
 
 - The one who has just died can't be the one forgotten.
 - The eighth life is offered walls and oaths like any other. No later life gains or loses by them, but leaving settles them.
 - A name has at most twelve characters, and an accent or a vowel sign that's a character of its own counts as one, so लक्ष्मीनारायण is too long.
-- A name can be a blank Braille cell, differ from an ancestor's only by a look-alike letter, or hold a right-to-left override, which turns the words after it backward.
+- A name can differ from an ancestor's only by a look-alike letter, or hold a right-to-left override, which turns the words after it backward.
 - A browser that's killed can undo the last minute of moves, a forgetting among them.
 - Players can edit their own saves. An edit that agrees with the rest is accepted.
 - A memory's line isn't saved, but worked out again from the graves. Every build so far has picked advice in the same way, so the lines in older saves are true. A build that changed which memory is recalled, or a story's topic, people or trouble, would have to save them first.
@@ -76,7 +76,7 @@ The proofs are about the game's rules, and hold for any moves in any order, and 
 - **No move crashes the rules.** They refuse a move only if it's out of turn, has a faulty name, or forgets someone who can't be forgotten.
 - **The page asks before it forgets anyone, or abandons a house that's still going.** It doesn't ask before any other move, even giving up a wall. What's proved is that some question got a yes first. That it was the right question, and that no newer game is overwritten, are only tested. This proof rests on Stet's experimental model of a page.
 
-The proofs take the stories and the tables as written, including which times each choice needs. They also trust these helpers, which are only tested: looking up a choice and how it goes (`Story.choice`, `Matter.goes_well`), knowing the founder's first matter (`is_founding`), knowing which hearing is on show (`bequest_at_hand`) and judging a name (`Saga.name_fault`).
+The proofs take the stories and the tables as written, including which times each choice needs. They also trust these helpers, which are only tested: looking up a choice and how it goes (`Story.choice`, `Matter.goes_well`), knowing the founder's first matter (`is_founding`), knowing which hearing is on show (`bequest_at_hand`) and tidying and judging a name (`tidied`, `Saga.name_fault`).
 
 ### Checked as a saved game is read
 

@@ -28,3 +28,10 @@ test "a game that was saved with such a name in a grave plays on" {
   tab.reload()
   expect tab.is_visible("Let the years pass") and tab.count(css(".verdict")) == 2
 }
+
+test "a name that was saved with an unseen character is taken without it" {
+  saved = json.encode(chronicle_at(2, stage => stage is :born(_)))
+  tab = open_saved(saved.replace("Ama", "Ama{unseen[each(0..5)]}"))
+  tab.type("Your name", "Ama")
+  expect tab.texts(css("#name-fault")) == ["Someone under the floor still answers to that."]
+}

@@ -56,11 +56,26 @@ pub fn Lineage.forgotten(self) -> List<Int> {
   List.filled_by(@living.number, number => number).filter(number => @has_forgotten(number))
 }
 
+// What's kept of a name that was typed. Unicode doesn't call these five ignorable or a space, but a
+// page draws the marks for annotations and objects as nothing, and the blank Braille cell as a gap.
+pub fn tidied(name: Str) -> Text {
+  var kept = ""
+  for char in name.chars {
+    match char {
+      '\u{fff9}'..='\u{fffc}' => {}
+      '\u{2800}' => kept.push(' ')
+      else => kept.push_char(char)
+    }
+  }
+
+  unicode.trim(kept)
+}
+
 // Names are compared as they read on the page, which draws some characters as nothing, and a run of
 // spaces as one. The key is empty if there's nothing to read.
 pub fn name_key(name: Str) -> Text {
   var drawn = ""
-  for char in name.chars {
+  for char in tidied(name).chars {
     is_hidden = unicode.is_default_ignorable(char) or unicode.category(char) == :control
     if char.is_space() or not is_hidden { drawn.push_char(char) }
   }

@@ -1,14 +1,13 @@
 // A whole game. `Saga.play` is the only way to change one, so its claims cover every history.
 import json { Json }
 import random { Rng }
-import unicode
 import ./chance
 import ./counsel { Advice, Stance, advise, counsel, custom, is_true_to, who_said }
 import ./estate { Answer, Bequest, Legacy, dues }
 import ./hearing {
   Prospect, Testimony, is_makers_own, lives_until_heard, next_hearing, price, price_in, testimony,
 }
-import ./lineage { Life, Lineage, Memory, name_key }
+import ./lineage { Life, Lineage, Memory, name_key, tidied }
 import ./matter { Matter }
 import ./plausible { fits_hearings, fits_life, fits_stores, rings_true }
 import ./stores { Account, Entry, Store, Stores, net, reckon }
@@ -131,7 +130,7 @@ pub fn Saga.play(edit self, move: Move, luck: Int) -> Bool {
 
   // It's named once, before its first matter, and takes that name to its grave.
   claim match move {
-    :begin(name) if result => @lineage.living.name == unicode.trim(name)
+    :begin(name) if result => @lineage.living.name == tidied(name)
     :bury(_) if result => true
     else => @lineage.living.name == life.name
   }
@@ -404,10 +403,10 @@ pub proof fn line_stays_true(
 pub type NameFault = blank | too_long | taken
 
 pub fn Saga.name_fault(self, name: Str) -> NameFault? {
-  trimmed = unicode.trim(name)
-  if trimmed.is_empty() or name_key(trimmed).is_empty() { return :blank }
-  if trimmed.char_count() > longest_name { return :too_long }
-  if @lineage.remembers_name(trimmed) { :taken } else { none }
+  kept = tidied(name)
+  if kept.is_empty() or name_key(kept).is_empty() { return :blank }
+  if kept.char_count() > longest_name { return :too_long }
+  if @lineage.remembers_name(kept) { :taken } else { none }
 }
 
 // What the dead say about the matter that's being faced, or that has just been settled.
@@ -558,7 +557,7 @@ pub fn Saga.account_of_leaving(self, forgotten: Int?) -> Account {
 fn Saga.begin(edit self, name: Str, edit rng: Rng) {
   require @stage is :born(_) and @name_fault(name) is none
 
-  @lineage.rename(unicode.trim(name))
+  @lineage.rename(tidied(name))
   @stage = :facing(chance.next_matter(@lineage, @bequests, edit rng))
 }
 

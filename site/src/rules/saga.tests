@@ -1,5 +1,6 @@
 import json
 import random
+import unicode
 import ../fixtures { holding, life_ending }
 import ./estate { Legacy }
 import ./players { Forgetting, Player, play_out, play_until }
@@ -60,6 +61,7 @@ fn unseen() -> List<Char> {
       char => char.is_space()
         or unicode.is_default_ignorable(char)
         or unicode.category(char) == :control
+        or char is '\u{fff9}'..='\u{fffc}' | '\u{2800}'
     )
 }
 
@@ -76,6 +78,15 @@ test "names that read the same on the page are the same name" {
 
   expect as_heir_of("Old\u{200b}  Ama").name_fault("Old Ama") == :taken
   expect saga.name_fault("Oldama") is none
+}
+
+test "an object's mark counts as nothing in a name, and a blank Braille cell as a space" {
+  var saga = as_heir_of("Old Ama")
+  expect saga.name_fault("Old\u{2800}Ama") == :taken
+    and saga.name_fault("Ol\u{fffc}d Ama") == :taken
+  expect saga.name_fault("Ol\u{2800}d Ama") is none and saga.name_fault("Old\u{fffc}Ama") is none
+  expect saga.play(:begin("Çatal\u{2800}Çiçeği\u{fffc}\u{2800}"), 0)
+  expect saga.lineage.living.name == "Çatal Çiçeği"
 }
 
 test "the founder's wall stands after the founder is forgotten" (seed: u16) {
