@@ -1,8 +1,8 @@
-// Names that hold characters which can't be seen.
+// Names that hold characters which can't be seen, or which set the direction of text.
 import json
 import test_tabs { css }
-import ./fixtures { open_game, open_saved }
-import ./rules/chronicle { chronicle_at }
+import ./fixtures { holding, last_funeral, open_game, open_saved }
+import ./rules/chronicle { chronicle_at, facing }
 
 with test_tabs
 
@@ -34,4 +34,21 @@ test "a name that was saved with an unseen character is taken without it" {
   tab = open_saved(saved.replace("Ama", "Ama{unseen[each(0..5)]}"))
   tab.type("Your name", "Ama")
   expect tab.texts(css("#name-fault")) == ["Someone under the floor still answers to that."]
+}
+
+test "a name that ends by setting the direction of text is taken, and passes none of that on" {
+  name = "Ilu{each('\u{202e}', '\u{202b}', '\u{2067}')}"
+  tab = open_game(chronicle_at(2, stage => stage is :born(_)))
+  tab.type("Your name", name)
+  tab.click("Climb down the ladder")
+  expect tab.texts(css(".telling .kicker"))[0].starts_with("Ilu, aged 16")
+
+  tab.store(:local, "saga", json.encode(facing(3, :empty_basket)).replace("Ama", name))
+  expect tab.texts(css(".whose-word")) == ["Ilu urged it."]
+
+  tab.store(:local, "saga", json.encode(last_funeral(holding(4, 9, 8))).replace("Oren", name))
+  expect tab.texts(css(".grave h3"))[2] == "Ilu the seventh life"
+  expect tab.texts(css(".partings span"))[2] == "Forgetting Ilu leaves 4 grain, 9 kin, 6 standing."
+  tab.click("Forget Ilu")
+  expect tab.is_visible("Forget Ilu?")
 }
