@@ -110,3 +110,11 @@ def finish(faults):
     for fault in faults[:40]:
         print(fault)
     sys.exit(f"{len(faults)} faults" if faults else 0)
+
+
+def renamed(save, name):
+    """The saved game, with this name for the living and for every ancestor."""
+    game = json.loads(save)
+    for life in [game["lineage"]["living"], *game["lineage"]["ancestors"]]:
+        life["name"] = name
+    return json.dumps(game)

@@ -29,3 +29,92 @@ function inkless(characters) {
     return new Uint32Array(pen.getImageData(0, 0, 60, 50).data.buffer).every(pixel => pixel === 0);
   });
 }
+
+// The same luck on every run.
+let seed = 1;
+Math.random = () => (seed = (seed * 48271) % 2147483647) / 2147483647;
+crypto.getRandomValues = numbers => {
+  numbers.forEach((_, i) => numbers[i] = Math.floor(Math.random() * 2 ** 32));
+  return numbers;
+};
+
+const pick = items => items[Math.floor(Math.random() * items.length)];
+
+async function press(button) {
+  button.click();
+  await settle();
+}
+
+// Shows a saved game as if another tab had saved it, or a new one for null.
+async function show(save) {
+  if (save) localStorage.setItem("saga", save); else localStorage.removeItem("saga");
+  dispatchEvent(new StorageEvent("storage", { key: "saga", storageArea: localStorage }));
+  await settle();
+  if (one(".alert")) throw new Error(`this save wasn't read: ${save}`);
+}
+
+// Plays a house to its end, and returns the save after each move. A wise player takes back any
+// choice that goes badly.
+async function playHouse(isWise) {
+  await show(null);
+  const saves = [];
+  while (!one(".tally")) {
+    await press(pick(all(".actions button, .forget")));
+    if (one("dialog .danger")) await press(one("dialog .danger"));
+    if (isWise && one(".telling .badly") && !one(".tally")) await show(saves.at(-1));
+    else saves.push(localStorage.getItem("saga"));
+  }
+  return saves;
+}
+
+// Runs a check on a saved game's screen, and on the question that it asks before forgetting.
+async function faultsOn(save, check) {
+  await show(save);
+  const faults = window[check](document.body);
+  if (one(".forget")) {
+    await press(one(".forget"));
+    faults.push(...window[check](one("dialog")));
+    await press(one("dialog button:not(.danger)"));
+  }
+  return faults;
+}
+
+// Each match of a pattern in the text that's drawn, with its boxes and the block that it's in.
+function* drawn(root, pattern) {
+  const texts = document.createTreeWalker(root, NodeFilter.SHOW_TEXT), range = new Range();
+  while (texts.nextNode()) {
+    const node = texts.currentNode;
+    let block = node.parentElement;
+    if (block.closest("svg, .sr-only")) continue;
+    while (getComputedStyle(block).display === "inline") block = block.parentElement;
+    for (const match of node.data.matchAll(pattern)) {
+      range.setStart(node, match.index);
+      range.setEnd(node, match.index + match[0].length);
+      const boxes = [...range.getClientRects()].filter(box => box.width > 0);
+      if (boxes.length > 0) yield { text: match[0], boxes, block };
+    }
+  }
+}
+
+const middle = box => (box.top + box.bottom) / 2;
+const shareALine = (a, b) => a.top < middle(b) && middle(b) < a.bottom;
+
+// Along a line everything goes from left to right, but for the letters of a Hebrew or Arabic word.
+function turnedText(root) {
+  const backward = /[\p{Script=Hebrew}\p{Script=Arabic}]/u;
+  const turned = new Set();
+  let previous, edge;
+  for (const letter of drawn(root, /[^\s\p{C}]/gu)) {
+    const box = letter.boxes[0];
+    if (previous?.block === letter.block && shareALine(previous.boxes[0], box)) {
+      const isInWord = backward.test(previous.text) && backward.test(letter.text);
+      const isInOrder = isInWord ? box.left < previous.boxes[0].left : box.right > edge;
+      if (!isInOrder) turned.add(`out of order: ${letter.block.textContent}`);
+      edge = Math.max(edge, box.right);
+    } else {
+      edge = box.right;
+    }
+    previous = letter;
+  }
+  return [...turned];
+}
