@@ -37,14 +37,14 @@ If a move can't be saved, the page says so and plays on, and the next move that 
 
 A game that was saved before there were hearings plays on. A hearing whose moment has passed is skipped, and leaving settles it. A finished game stays as it ended.
 
-A name can't be blank, or read the same as an ancestor's, whatever its capitals, extra spaces or invisible characters. U+FFF9 to U+FFFC are dropped from a name, and a blank Braille cell becomes a space. The game never suggests a name twice in one house, but you may type a forgotten one again. One that you typed yourself may by chance be suggested later, since nothing is kept of it.
+A name can't be blank, or read the same as an ancestor's, whatever its capitals, extra spaces or invisible characters. U+FFF9 to U+FFFC are dropped from a name, and a blank Braille cell becomes a space. A character that sets the direction of text is accepted but never drawn, so no name turns the game's words or figures around, and a Hebrew or Arabic name reads from right to left in its own place. The game never suggests a name twice in one house, but you may type a forgotten one again. One that you typed yourself may by chance be suggested later, since nothing is kept of it.
 
 ## Limits
 
 - The one who has just died can't be the one forgotten.
 - The eighth life is offered walls and oaths like any other. No later life gains or loses by them, but leaving settles them.
 - A name has at most twelve characters, and an accent or a vowel sign that's a character of its own counts as one, so लक्ष्मीनारायण is too long.
-- A name can differ from an ancestor's only by a look-alike letter, or hold a right-to-left override, which turns the words after it backward.
+- A name can differ from an ancestor's only by a look-alike letter.
 - A browser that's killed can undo the last minute of moves, a forgetting among them.
 - Players can edit their own saves. An edit that agrees with the rest is accepted.
 - A memory's line isn't saved, but worked out again from the graves. Every build so far has picked advice in the same way, so the lines in older saves are true. A build that changed which memory is recalled, or a story's topic, people or trouble, would have to save them first.

@@ -1,7 +1,7 @@
 // Names that hold characters which can't be seen, or which set the direction of text.
 import json
 import test_tabs { css }
-import ./fixtures { holding, last_funeral, open_game, open_saved }
+import ./fixtures { holding, last_funeral, open_game, open_saved, saved_game }
 import ./rules/chronicle { chronicle_at, facing }
 
 with test_tabs
@@ -51,4 +51,12 @@ test "a name that ends by setting the direction of text is taken, and passes non
   expect tab.texts(css(".partings span"))[2] == "Forgetting Ilu leaves 4 grain, 9 kin, 6 standing."
   tab.click("Forget Ilu")
   expect tab.is_visible("Forget Ilu?")
+}
+
+test "a Hebrew name is isolated from the words around it, and is saved as it was typed" {
+  tab = open_game(chronicle_at(2, stage => stage is :born(_)))
+  tab.type("Your name", "שרה")
+  tab.click("Climb down the ladder")
+  expect tab.texts(css(".telling .kicker"))[0].starts_with("\u{2068}שרה\u{2069}, aged 16")
+  expect saved_game(tab).lineage.living.name == "שרה"
 }

@@ -26,6 +26,33 @@ pub fn Memory.legacy(self) -> Legacy? { @matter.story.choice(@way).leaves }
 pub data Life { key number: Int, name: Text, times: Times, memories: List<Memory> = [] }
 pub Life is Json
 
+// The name as it goes among the game's words, which it must never turn around. Whatever sets a
+// direction or ends a paragraph is left out, since that could break out of any wrapping. A name
+// that runs from right to left is then isolated, so that it can't swap places with its neighbors.
+pub fn Life.shown_name(self) -> Text {
+  var shown = ""
+  for char in @name.chars {
+    if char == '\u{2029}' or unicode.category(char) == :control {
+      if char.is_space() { shown.push(' ') }
+    } else if not sets_direction(char) {
+      shown.push_char(char)
+    }
+  }
+
+  if shown.chars.any(is_right_to_left) { "\u{2068}{shown}\u{2069}" } else { shown }
+}
+
+// These are Unicode's Bidi_Control characters.
+fn sets_direction(char: Char) -> Bool {
+  char is '\u{61c}' | '\u{200e}' | '\u{200f}' | '\u{202a}'..='\u{202e}' | '\u{2066}'..='\u{2069}'
+}
+
+// These are the blocks that Unicode keeps for scripts that run from right to left.
+fn is_right_to_left(char: Char) -> Bool {
+  char is '\u{590}'..='\u{8ff}' | '\u{fb1d}'..='\u{fdff}' | '\u{fe70}'..='\u{fefc}'
+    or char is '\u{10800}'..='\u{10fff}' | '\u{1e800}'..='\u{1efff}'
+}
+
 pub type Lineage { pub readonly living: Life, pub readonly ancestors: List<Life> }
   // There are never more than three, and nobody is forgotten while there's room.
   claim @ancestors.size == min(@living.number - 1, most_remembered)

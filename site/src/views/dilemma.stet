@@ -20,7 +20,7 @@ pub view Dilemma(matter: Matter) {
 
   <section class="telling">
     <p class="kicker">
-      "{game.living.name}, aged {ages[game.living.memories.size]} · {story.topic.title} · "
+      "{game.living.shown_name()}, aged {ages[game.living.memories.size]} · {story.topic.title} · "
       "{stakes} {story.topic.stake.name} at stake"
     </p>
     <h2 id="telling" tabindex="-1">{story.title}</h2>
@@ -54,7 +54,7 @@ view ChoiceButton(matter: Matter, way: Way) {
 view Whisper(speaker: Int, stance: Stance) {
   ancestor = game.current.lineage.ancestor(speaker) else panic("only the remembered speak")
 
-  <span class="whisper life-{speaker} {stance.name}">"{ancestor.name} {stance.name}"</span>
+  <span class="whisper life-{speaker} {stance.name}">"{ancestor.shown_name()} {stance.name}"</span>
 }
 
 view Terms(legacy: Legacy) {
@@ -81,7 +81,7 @@ pub view Outcome(memory: Memory, account: Account) {
 
   <section class="telling">
     <p class="kicker">
-      "{game.living.name}, aged {ages[game.living.memories.size - 1]} · {story.title}"
+      "{game.living.shown_name()}, aged {ages[game.living.memories.size - 1]} · {story.title}"
     </p>
     <h2 id="telling" tabindex="-1" class={if memory.went_well { "well" } else { "badly" }}>
       if memory.went_well { "It went well" } else { "It went badly" }

@@ -5,7 +5,7 @@ import ../rules/stores { Account, Stores }
 import ./parts { Entries }
 
 pub view Departure(leaving: Account?) {
-  names = game.current.lineage.ancestors.map(ancestor => ancestor.name)
+  names = game.current.lineage.ancestors.map(ancestor => ancestor.shown_name())
 
   <section class="telling">
     <p class="kicker">"The house has lasted"</p>

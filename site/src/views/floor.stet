@@ -50,8 +50,8 @@ view Grave(ancestor: Life) {
         <ellipse class="pit" cx="60" cy="41" rx="57" ry="36"/>
         <Bones has_beads={true}/>
       </svg>
-      <h3>{ancestor.name}" "<small>"the {ordinal(ancestor.number)} life"</small></h3>
-      <Signs times={ancestor.times} beside={@times} aria-label="The times of {ancestor.name}"/>
+      <h3>{ancestor.shown_name()}" "<small>"the {ordinal(ancestor.number)} life"</small></h3>
+      <Signs times={ancestor.times} beside={@times} aria-label="The times of {ancestor.shown_name()}"/>
     </header>
     if @advice is some(advice) {
       <Voice advice={advice}/>
@@ -65,7 +65,7 @@ view Grave(ancestor: Life) {
     if game.current.stage is :dead(_) { <LeftToWitness maker={ancestor.number}/> }
     if game.current.stage is :dead(_) and game.current.lineage.is_full() {
       <button type="button" class="forget" on.click={ask_to_forget(ancestor)}>
-        "Forget {ancestor.name}"
+        "Forget {ancestor.shown_name()}"
       </button>
     }
   </article>
@@ -111,7 +111,7 @@ action ask_to_forget(ancestor: Life) {
   number = ancestor.number
   shown = copy game.current
   is_sure = await dialog.confirm(
-    "Forget {ancestor.name}?",
+    "Forget {ancestor.shown_name()}?",
     detail: cost_of_forgetting(shown, number),
     accept: "Let the name go",
     decline: "Not yet",

@@ -11,8 +11,8 @@ pub view Funeral(coming: Times) {
 
   <section class="telling">
     <p class="kicker">"The end of a short life"</p>
-    <h2 id="telling" tabindex="-1">"{life.name} has died"</h2>
-    <p>"All of {life.name}'s advice will come from these four things."</p>
+    <h2 id="telling" tabindex="-1">"{life.shown_name()} has died"</h2>
+    <p>"All of {life.shown_name()}'s advice will come from these four things."</p>
     <Lessons life={life}/>
     if life.number < lives {
       <p class="kicker">"The times to come"</p>
@@ -28,7 +28,7 @@ pub view Funeral(coming: Times) {
         } else {
           "The town is moving across the river, and the house must be rebuilt there. "
         }
-        "Only three names can go into the new one, and {life.name} will be one of them. "
+        "Only three names can go into the new one, and {life.shown_name()} will be one of them. "
         <strong>"Choose below whom to forget."</strong>
       </p>
     }
@@ -36,7 +36,7 @@ pub view Funeral(coming: Times) {
   if not game.current.lineage.is_full() {
     <div class="actions">
       <button type="button" class="primary" on.click={game.play(:bury(none))}>
-        "Bury {life.name} under the floor"
+        "Bury {life.shown_name()} under the floor"
       </button>
     </div>
   }
@@ -60,7 +60,7 @@ view Partings() {
     for ancestor in game.current.lineage.ancestors {
       after = game.current.account_of_leaving(ancestor.number).after
       <li>
-        <span>"Forgetting {ancestor.name} leaves "<b>{levels(after)}</b>". "</span>
+        <span>"Forgetting {ancestor.shown_name()} leaves "<b>{levels(after)}</b>". "</span>
         if after.kin == 0 {
           <small class="fatal">"The hearth goes cold"</small>
         } else {

@@ -42,7 +42,7 @@ pub view Hearing(bequest: Bequest) {
     </p>
     <p class="witness">
       if game.current.lineage.ancestor(bequest.maker) is some(maker) {
-        "{maker.name} remembers, and bears witness."
+        "{maker.shown_name()} remembers, and bears witness."
       } else {
         "Nobody remembers, so there is no witness."
       }

@@ -37,7 +37,7 @@ view Layer(number: Int, left: [Bequest]) {
   <div class="layer life-{number}" class.forgotten={life is none}>
     <Stratum number={number} has_bones={life is none}/>
     <div class="finds">
-      <h3>{life?.name else "Someone"}" "<small>"the {ordinal(number)} life"</small></h3>
+      <h3>{life?.shown_name() else "Someone"}" "<small>"the {ordinal(number)} life"</small></h3>
       if life is none {
         <p>
           if left.is_empty() {
