@@ -118,3 +118,36 @@ function turnedText(root) {
   }
   return [...turned];
 }
+
+// Words that are split between lines, or that stick out of the window or of anything they're in.
+function brokenWords(root) {
+  const page = document.documentElement;
+  const faults = page.scrollWidth > page.clientWidth ? ["the page scrolls sideways"] : [];
+  for (const { text, boxes, block } of drawn(root, /[^\s-]+/g)) {
+    const where = `"${text}" in "${block.textContent.slice(0, 40)}"`;
+    if (!boxes.every(box => shareALine(box, boxes[0]))) faults.push(`split: ${where}`);
+    for (let outer = block; outer; outer = outer.parentElement) {
+      const { left, right, width } = outer.getBoundingClientRect();
+      if (width > 0 && boxes.some(box => box.left < left - 1 || box.right > right + 1)) {
+        faults.push(`sticks out: ${where}`);
+        break;
+      }
+    }
+  }
+  return faults;
+}
+
+function unevenStores() {
+  return [".store b", ".gauge"]
+    .filter(part => new Set(all(part).map(it => Math.round(it.getBoundingClientRect().top))).size > 1)
+    .map(part => `not level: ${part}`);
+}
+
+function hiddenName() {
+  const field = one(".naming input");
+  return field && field.scrollWidth > field.clientWidth ? [`the field hides some of ${field.value}`] : [];
+}
+
+function layoutFaults(root) {
+  return [...brokenWords(root), ...unevenStores(), ...hiddenName()];
+}
