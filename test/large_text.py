@@ -1,14 +1,21 @@
 #!/usr/bin/env python3
 """With large text, or in a narrow window, the game's words wrap only between words, the name field
-shows the name, and the stores line up."""
+shows the name, and the stores line up. `--all` tries every font size, and many more widths."""
 import json
+import pathlib
+import re
 import sys
 
 sys.dont_write_bytecode = True
 from support.browser import finish, open_page, renamed
 
-# A font size and a width.
-WINDOWS = [(24, 360), (24, 390), (24, 1024), (16, 260), (16, 360)]
+# A font size and a width. The layout changes after 900 and 1,150, and is tightest just past them.
+if "--all" in sys.argv:
+    WIDTHS = [360, 390, 430, 480, 540, 600, 700, 900, 901, 1024, 1151, 1366, 1600]
+    WINDOWS = [(size, width) for size in range(16, 25) for width in WIDTHS]
+    WINDOWS += [(16, width) for width in range(260, 360, 20)]
+else:
+    WINDOWS = [(24, 360), (24, 390), (24, 901), (24, 1024), (16, 260), (16, 360)]
 
 
 def at(saves, life, stage):
@@ -16,14 +23,54 @@ def at(saves, life, stage):
     return next(it for it in games if it["lineage"]["living"]["number"] == life and stage in it["stage"])
 
 
-with open_page() as tab:
-    saves = tab.call("playHouse", True)
+def tickets_screens(saves):
     full = {**at(saves, 4, "facing"), "stores": {"grain": 10, "kin": 11, "standing": 10}}
     games = [at(saves, 4, "born"), full, at(saves, 4, "dead"), at(saves, 8, "dead"), at(saves, 9, "left")]
+    return [renamed(json.dumps(game), "Temmi") for game in games]
+
+
+def rows(file, table):
+    """The cases of one of the tables in the rules."""
+    source = pathlib.Path("site/src/rules", file).read_text()
+    return re.findall(r"^  (\w+)", source.split(f"pub table {table} ")[1].split("}")[0], re.M)
+
+
+def every_story(tab, saves):
+    """A save for each matter and each hearing, made by putting it in the place of another."""
+    for stage, cases in [("facing", rows("matter.stet", "Matter")), ("hearing", rows("estate.stet", "Legacy"))]:
+        games = [game for game in map(json.loads, reversed(saves)) if stage in game["stage"]]
+        for case in cases:
+            edits = (
+                json.dumps({**game, "stage": {stage: case}}) if stage == "facing"
+                else json.dumps(game).replace(f'"{game["stage"][stage]["legacy"]}"', f'"{case}"')
+                for game in games
+            )
+            save = next((edit for edit in edits if tab.call("show", edit)), None)
+            assert save, f"no game has room for {case}"
+            yield save
+
+
+def covering(tab, saves):
+    """A few of the saves, which between them show every word in every place that any does."""
+    unseen = {save: set(tab.call("wordsInPlace", save)) for save in saves}
+    while unseen:
+        save = max(unseen, key=lambda it: len(unseen[it]))
+        yield save
+        seen = unseen[save]
+        unseen = {other: rest for other, words in unseen.items() if (rest := words - seen)}
+
+
+with open_page() as tab:
+    first = tab.call("playHouse", True)
+    played = first + [save for is_wise in (True, True, False) for save in tab.call("playHouse", is_wise)]
+    assert "died_out" in json.loads(played[-1])["stage"], "the last house should go cold"
+    saves = [None, *tickets_screens(first), *covering(tab, [*played, *every_story(tab, played)])]
+
     faults = []
     for font_size, width in WINDOWS:
-        tab.set_window(font_size, width)
-        for game in games:
-            found = tab.call("faultsOn", renamed(json.dumps(game), "Temmi"), "layoutFaults")
-            faults += [f"size {font_size}, width {width}: {fault}" for fault in found]
-    finish(list(dict.fromkeys(faults)))
+        tab.set_window(font_size, width, height=1000)
+        found = [fault for save in saves for fault in tab.call("faultsOn", save, "layoutFaults")]
+        for opener in ("How to play", "Start over"):
+            found += tab.call("faultsInDialog", opener, "layoutFaults")
+        faults += [f"size {font_size}, width {width}: {fault}" for fault in dict.fromkeys(found)]
+    finish(faults)

@@ -45,23 +45,29 @@ async function press(button) {
   await settle();
 }
 
-// Shows a saved game as if another tab had saved it, or a new one for null.
-async function show(save) {
+// Saves a game as another tab would, or clears it for null.
+async function store(save) {
   if (save) localStorage.setItem("saga", save); else localStorage.removeItem("saga");
   dispatchEvent(new StorageEvent("storage", { key: "saga", storageArea: localStorage }));
   await settle();
-  if (one(".alert")) throw new Error(`this save wasn't read: ${save}`);
+}
+
+// Returns false if the page can't read the save, and so still offers to found a house.
+async function show(save) {
+  await store(null);
+  await store(save);
+  return !save || one("#telling").textContent !== "A town with no streets";
 }
 
 // Plays a house to its end, and returns the save after each move. A wise player takes back any
 // choice that goes badly.
 async function playHouse(isWise) {
-  await show(null);
+  await store(null);
   const saves = [];
   while (!one(".tally")) {
     await press(pick(all(".actions button, .forget")));
     if (one("dialog .danger")) await press(one("dialog .danger"));
-    if (isWise && one(".telling .badly") && !one(".tally")) await show(saves.at(-1));
+    if (isWise && one(".telling .badly") && !one(".tally")) await store(saves.at(-1));
     else saves.push(localStorage.getItem("saga"));
   }
   return saves;
@@ -69,7 +75,7 @@ async function playHouse(isWise) {
 
 // Runs a check on a saved game's screen, and on the question that it asks before forgetting.
 async function faultsOn(save, check) {
-  await show(save);
+  if (!await show(save)) throw new Error(`this save wasn't read: ${save}`);
   const faults = window[check](document.body);
   if (one(".forget")) {
     await press(one(".forget"));
@@ -150,4 +156,20 @@ function hiddenName() {
 
 function layoutFaults(root) {
   return [...brokenWords(root), ...unevenStores(), ...hiddenName()];
+}
+
+// The words on a saved game's screen, each with the kind of place that it's in.
+async function wordsInPlace(save) {
+  await store(save);
+  return all("main :not(svg, svg *)").flatMap(element => [...element.childNodes]
+    .filter(node => node.nodeType === Node.TEXT_NODE)
+    .flatMap(node => node.data.match(/\S+/g) ?? [])
+    .map(word => `${element.parentElement.classList[0]} ${element.localName} ${word}`));
+}
+
+async function faultsInDialog(opener, check) {
+  await press(one(`[aria-label="${opener}"]`));
+  const faults = window[check](one("dialog"));
+  await press(all("dialog button:not(.danger)").at(-1));
+  return faults;
 }
