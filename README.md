@@ -39,6 +39,8 @@ A game that was saved before there were hearings plays on. A hearing whose momen
 
 A name can't be blank, or read the same as an ancestor's, whatever its capitals, extra spaces or invisible characters. U+FFF9 to U+FFFC are dropped from a name, and a blank Braille cell becomes a space. A character that sets the direction of text is accepted but never drawn, so no name turns the game's words or figures around, and a Hebrew or Arabic name reads from right to left in its own place. The game never suggests a name twice in one house, but you may type a forgotten one again. One that you typed yourself may by chance be suggested later, since nothing is kept of it.
 
+At font sizes from 16 to 24 in windows from 360 pixels up, and at 16 from 260 up, the game's words wrap only between words, the name field has room for a name like "Temmi", and the three stores line up. Only a wide name is ever split.
+
 ## Limits
 
 - The one who has just died can't be the one forgotten.

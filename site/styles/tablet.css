@@ -37,7 +37,7 @@
 .partings li { display: grid; gap: 0; padding: 0.25rem 0; }
 .partings small { font-size: 0.85rem; font-style: italic; }
 
-.tally { display: grid; grid-template-columns: repeat(3, 1fr); gap: 0.8rem; padding: 0.6rem 0; border-block: 1px solid #e6d6b6; }
+.tally { display: grid; grid-template-columns: repeat(auto-fit, minmax(5rem, 1fr)); gap: 0.8rem; padding: 0.6rem 0; border-block: 1px solid #e6d6b6; }
 .tally div { display: flex; flex-direction: column-reverse; justify-content: flex-end; }
 .tally dt { margin: 0; color: var(--faded-ink); font: 0.74rem/1.3 var(--font-small); }
 .tally dd { margin: 0; color: var(--ink); font-size: 1.5rem; font-weight: 600; }
@@ -46,10 +46,12 @@
 .actions { display: grid; gap: 0.45rem; animation: appear 0.4s; }
 .actions .primary { min-height: 2.6rem; font-size: 1.05rem; }
 
-.naming { grid-template-columns: minmax(0, 1fr) auto; align-items: end; }
-.naming button { align-self: end; }
+/* The button goes under the field, sooner than squeeze it. */
+.naming { display: flex; flex-flow: row wrap; align-items: end; }
+.naming label { flex: 100 1 7rem; min-width: 0; }
+.naming button { flex: 1 1 auto; align-self: end; }
 .naming input { height: 2.6rem; font-size: 1.1rem; }
-.naming p { grid-column: 1 / -1; margin: 0; color: var(--loss); font-size: 0.9rem; }
+.naming p { flex-basis: 100%; margin: 0; color: var(--loss); font-size: 0.9rem; }
 
 .choice {
   display: grid;
@@ -81,13 +83,20 @@
 .choice .notes:not(:empty) { margin-top: 0.2rem; }
 .choice .terms, .choice .outlook { flex-basis: 100%; font: 0.76rem/1.4 var(--font-small); color: var(--faded-ink); }
 
+/* With little room beside it, the hand goes above its choice. */
+.choices { container-type: inline-size; }
+@container (width < 17rem) {
+  .choice:not(.answer) { grid-template-columns: minmax(0, 1fr); padding-left: 0.7rem; }
+  .choice .hand { grid-row: auto; display: flex; align-items: center; gap: 0.4rem; }
+}
+
 .answer { grid-template-columns: minmax(0, 1fr) auto; padding-left: 0.8rem; }
 .answer .amount { font-size: 0.95rem; }
 .answer .terms { grid-column: 1 / -1; margin-top: 0.2rem; }
 .tablet .fatal { color: var(--loss); }
 
-.at-issue { display: flex; align-items: center; gap: 0.5rem; padding: 0.3rem 0; border-block: 1px solid #e6d6b6; }
-.at-issue strong { flex: 1; }
+.at-issue { display: flex; flex-wrap: wrap; align-items: center; gap: 0 0.5rem; padding: 0.3rem 0; border-block: 1px solid #e6d6b6; }
+.at-issue strong { flex: 1 1 8rem; }
 .at-issue small { color: var(--faded-ink); font: 0.76rem var(--font-small); white-space: nowrap; }
 .witness { font-style: italic; }
 

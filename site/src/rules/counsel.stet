@@ -115,7 +115,8 @@ pub fn whose_word(lineage: Lineage, life: Int, memory: Memory) -> Text? {
     == every stance: Stance { who_said(lineage, life, memory, stance).is_empty() }
 
   sentences = Stance.all.filter_map(stance => {
-    names = try listed(who_said(lineage, life, memory, stance).map(ancestor => ancestor.shown_name()))
+    names =
+      try listed(who_said(lineage, life, memory, stance).map(ancestor => ancestor.shown_name()))
     match stance {
       :urges => "{names} urged it."
       :warns => "{names} warned against it."

@@ -17,7 +17,8 @@ pub view Bar() {
         level = game.current.stores.level(store)
         <li class="store" class.low={level <= 2}>
           <Icon name={store_icon(store)}/>
-          <span>"{store.title} "<b>"{level}"</b></span>
+          <span class="title">"{store.title} "</span>
+          <b>"{level}"</b>
           <span class="gauge"><span style.width="{level * 100 / most}%"></span></span>
         </li>
       }

@@ -51,7 +51,11 @@ view Grave(ancestor: Life) {
         <Bones has_beads={true}/>
       </svg>
       <h3>{ancestor.shown_name()}" "<small>"the {ordinal(ancestor.number)} life"</small></h3>
-      <Signs times={ancestor.times} beside={@times} aria-label="The times of {ancestor.shown_name()}"/>
+      <Signs
+        times={ancestor.times}
+        beside={@times}
+        aria-label="The times of {ancestor.shown_name()}"
+      />
     </header>
     if @advice is some(advice) {
       <Voice advice={advice}/>

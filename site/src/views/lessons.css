@@ -1,4 +1,4 @@
-.lessons { margin: 0; padding: 0; list-style: none; font-size: 0.9rem; line-height: 1.3; }
+.lessons { margin: 0; padding: 0; list-style: none; font-size: 0.9rem; line-height: 1.3; container-type: inline-size; }
 
 li {
   display: grid;
@@ -22,3 +22,8 @@ b {
 
 /* It starts under the title, and not under the icon. */
 li > :global(.whose-word) { grid-column: 1 / -1; padding-left: 1.3rem; }
+
+/* With no room beside the title, how it went goes under it. */
+@container (width < 17rem) {
+  b { grid-column: 1 / -1; padding-left: 1.3rem; white-space: normal; }
+}

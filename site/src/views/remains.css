@@ -22,10 +22,11 @@ h3 small, .finds p { margin: 0; color: var(--faded-bone); font-size: 0.9rem; fon
 .forgotten h3 { color: var(--faded-bone); }
 
 ul { margin: 0; padding: 0; list-style: none; }
-li { display: flex; flex-wrap: wrap; align-items: center; gap: 0 0.5rem; margin: 0; font-size: 0.95rem; }
-li span { flex: 1; }
+li { display: flex; flex-wrap: wrap; align-items: center; gap: 0 0.5rem; margin: 0; padding-left: 1.5rem; font-size: 0.95rem; }
+li > :global(svg) { width: 1rem; margin-left: -1.5rem; }
+li span { flex: 1 1 7rem; }
 li small { color: var(--faded-bone); font: 0.76rem var(--font-small); white-space: nowrap; }
-li .outlook { flex-basis: 100%; margin-bottom: 0.3rem; padding-left: 1.6rem; }
+li .outlook { flex-basis: 100%; margin-bottom: 0.3rem; white-space: normal; }
 li.ended { color: var(--faded-bone); }
 
 @media (max-width: 900px) {
