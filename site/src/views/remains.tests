@@ -60,3 +60,13 @@ test "what's too late for a hearing, or has missed it, is marked once the house 
   forget(tab, "Oren")
   expect tab.texts(css(".layer li small")) == ["Given up", "Paid", "Given up", "Paid"]
 }
+
+test "an oath's figure, its answer and what's to come are each on a line of their own" {
+  tab = open_game(life_ending(5, [1, 3, 4], [(1, :brick_debt)], holding(9, 7, 6)))
+  tab.resize(each(360, 1280), 800)
+  tab.click(css(".answer-keep"))
+  parts = css(".layer li small")
+  expect tab.texts(parts) == ["−1 grain each life", "Put off", "To be settled on leaving"]
+  boxes = tab.bounding_boxes(parts)
+  for i in 1..boxes.size { expect boxes[i].y >= boxes[i - 1].y + boxes[i - 1].height }
+}
