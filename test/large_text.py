@@ -1,6 +1,7 @@
 #!/usr/bin/env python3
 """With large text, or in a narrow window, the game's words wrap only between words, the name field
-shows the name, and the stores line up. `--all` tries every font size, and many more widths."""
+shows the name, the stores line up, and no two things run together. `--all` tries every font size,
+and many more widths."""
 import json
 import pathlib
 import re

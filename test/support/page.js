@@ -143,6 +143,24 @@ function brokenWords(root) {
   return faults;
 }
 
+// Separate things that would be read as one phrase: alike, unboxed and close together on a line.
+function runTogether(root) {
+  const faults = [];
+  let previous;
+  for (const word of drawn(root, /\S+/g)) {
+    if (previous && previous.block !== word.block && shareALine(previous.boxes[0], word.boxes[0])) {
+      const [a, b] = [previous, word].map(it => getComputedStyle(it.block));
+      const isPlain = it => it.borderLeftWidth === "0px" && it.backgroundColor === "rgba(0, 0, 0, 0)";
+      const gap = word.boxes[0].left - previous.boxes[0].right;
+      if (a.font === b.font && a.color === b.color && isPlain(a) && isPlain(b) && gap < parseFloat(a.fontSize)) {
+        faults.push(`run together: "${previous.block.textContent}" and "${word.block.textContent}"`);
+      }
+    }
+    previous = word;
+  }
+  return faults;
+}
+
 function unevenStores() {
   return [".store b", ".gauge"]
     .filter(part => new Set(all(part).map(it => Math.round(it.getBoundingClientRect().top))).size > 1)
@@ -155,7 +173,7 @@ function hiddenName() {
 }
 
 function layoutFaults(root) {
-  return [...brokenWords(root), ...unevenStores(), ...hiddenName()];
+  return [...brokenWords(root), ...runTogether(root), ...unevenStores(), ...hiddenName()];
 }
 
 // The words on a saved game's screen, each with the kind of place that it's in.
