@@ -3,7 +3,7 @@
 A short game in a web page, drawn in HTML and SVG. You lead one house in Reedmound, a town of rooftop doors, for eight short lives. Each life that you finish is buried under the floor, and advises the next from what happened to it, whether or not the times are still the same.
 
     stet run --watch    # serves it at http://127.0.0.1:8080
-    stet test
+    stet test --scripts # the scripts in test/ need Python and Chromium
     stet prove
 
 It's written in Stet, whose pages are experimental, and it has only been tried in Chromium.
@@ -25,7 +25,7 @@ Each wall and oath has one hearing, four lives after the life that made it. Hear
 | Keep the wall | nothing | −3 grain |
 | Give it up | +3 grain | nothing |
 
-A paid oath takes no more, and a wall that's given up gives no more. Both stay in the mound, count in the dig, and are never made again. The others go on as before.
+A paid oath takes no more, and a wall that's given up gives no more. Both stay in the mound, count in the dig, and are never made again. The others go on as before, and the mound shows their answer on a line of its own, under what they give or take.
 
 From the fourth death on, each burial rebuilds the house, and you choose which of the three older ancestors to forget. The one who has just died can't be chosen, since every life gets to advise the next. Grain or standing that you can't pay is paid in kin, and the game ends early if none are left. The game is saved in the browser after every move.
 
@@ -45,7 +45,7 @@ At font sizes from 16 to 24 in windows from 360 pixels up, and at 16 from 260 up
 
 - The one who has just died can't be the one forgotten.
 - The eighth life is offered walls and oaths like any other. No later life gains or loses by them, but leaving settles them.
-- A name has at most twelve characters, and an accent or a vowel sign that's a character of its own counts as one, so लक्ष्मीनारायण is too long.
+- A name has at most twelve characters, and an accent or a vowel sign that's a character of its own counts as one, so लक्ष्मीनारायण is too long. An invisible character that isn't dropped, such as a zero-width space, counts too.
 - A name can differ from an ancestor's only by a look-alike letter.
 - A browser that's killed can undo the last minute of moves, a forgetting among them.
 - Players can edit their own saves. An edit that agrees with the rest is accepted.
@@ -89,6 +89,7 @@ That isn't a replay, since nothing is kept of the forgotten. An edit that agrees
 ### Only tested
 
 - All that the page shows: the words of the advice and the hearings, the figures, the rank of the ending, the picture and the layers of the mound. Page tests read these back, play all eight lives, and try double clicks, reloads, a second tab, full storage, a damaged save, and wide names in narrow windows.
+- How the letters are drawn. Scripts measure the built page in Chromium: that no word is split, sticks out or runs into another, for every matter and hearing, that no name turns the text around it, and that nothing which leaves no ink passes as a name. The gate tries six windows, and slow/every_size.sh each font size from 16 to 24. Other fonts than the ones installed may be wider.
 - What the choices, the mound, the graves and the question before forgetting say is still to come. Whole games check it against what then happens, and compare hearings, dues and leaving with a plain model.
 - The words and the place of each memory's line. Whole games compare every line, after every move, with a diary of what was said at the time.
 - That games saved before there were hearings play on, or stay as they ended, and that one saved before there were lines gets them. Three of the saves in those tests were written by those builds.
@@ -107,6 +108,6 @@ Nothing checks that each story's prose suits the times that it depends on.
 | rules/ | The game, with no vars or views. Start at saga.stet, then lineage.stet, counsel.stet and hearing.stet. plausible.stet has what a saved game is checked for |
 | stories/ | The words of the 21 matters and the 14 hearings |
 | game.stet | The saved game, which is the page's only shared state |
-| views/, pictures/ | The HTML and the SVG |
+| views/, pictures/ | The HTML and the SVG. A name goes on the page by `Life.shown_name`, and never as it was typed |
 
 It uses Stet's look, icons, dialogs and tooltips. It leaves out extra/data_table, since its short lists of gains, prices and lessons have no headings and nothing to sort, and extra/tree_view, since the ancestors form a line. It has no use for extra/zoomable, as the picture always fits, or for toasts and shortcuts, as each move's result takes the focus and has at most three buttons.

@@ -28,6 +28,10 @@ li span { flex: 1 1 7rem; }
 li small { color: var(--faded-bone); font: 0.76rem var(--font-small); white-space: nowrap; }
 li .outlook { flex-basis: 100%; margin-bottom: 0.3rem; white-space: normal; }
 li.ended { color: var(--faded-bone); }
+.answered b { display: inline-block; padding: 0.05rem 0.5rem; border: 1px solid; border-radius: 1rem; font-weight: 600; }
+
+/* Beside the figure, "Put off" would seem to be said of the payments. */
+li:not(.ended) .answered { flex-basis: 100%; margin: 0.15rem 0; }
 
 @media (max-width: 900px) {
   .remains { order: 3; display: block; }

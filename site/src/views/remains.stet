@@ -69,7 +69,9 @@ view Find(bequest: Bequest) {
     } else if promised is :on_leaving(entry) and prospect is not none {
       <small><Amount store={entry.store} amount={entry.amount}/>" on leaving"</small>
     }
-    if bequest.answer is some(answer) { <small>" {verdict(legacy.kind, answer)}"</small> }
+    if bequest.answer is some(answer) {
+      <small class="answered">" "<b>{verdict(legacy.kind, answer)}</b></small>
+    }
     if promised is :each_life(_) and prospect is some(coming) {
       <small class="outlook">" {outlook(coming)}"</small>
     }
