@@ -31,7 +31,7 @@ From the fourth death on, each burial rebuilds the house, and you choose which o
 
 After the eighth funeral's forgetting, the house leaves. It pays every unpaid oath and gives up every wall that it still holds, at the prices above and in one account, with the three names that it carries as witnesses. If that leaves no kin, the hearth goes cold. Otherwise the ending is ranked on the stores that remain.
 
-You can see all this coming. A choice and the mound say when a wall or an oath will be heard, or that it's settled on leaving. What the eighth life makes has no later life to give or take in, so they show its price on leaving instead, as in "A wall: −2 grain now, +3 grain on leaving". At a funeral each grave lists what its owner could still witness, and the question before forgetting names it. A funeral lists the heir's dues, with walls and oaths in the order made and then hard times. The eighth shows the stores that each forgetting would leave.
+You can see all this coming. A choice and the mound say when a wall or an oath will be heard, or that it's settled on leaving. What the eighth life makes has no later life to give or take in, so the choice and the mound show its price on leaving instead, as in "A wall: −2 grain now, +3 grain on leaving". At a funeral each grave lists what its owner could still witness, and the question before forgetting names it. A funeral lists the heir's dues, with walls and oaths in the order made and then hard times. The eighth shows the stores that each forgetting would leave.
 
 If a move can't be saved, the page says so and plays on, and the next move that has room saves the whole game. But if another tab has saved a game meanwhile, this tab catches up with that one, and its own unsaved moves go.
 
@@ -89,7 +89,7 @@ That isn't a replay, since nothing is kept of the forgotten. An edit that agrees
 ### Only tested
 
 - All that the page shows: the words of the advice and the hearings, the figures, the rank of the ending, the picture and the layers of the mound. Page tests read these back, play all eight lives, and try double clicks, reloads, a second tab, full storage, a damaged save, and wide names in narrow windows.
-- How the letters are drawn. Scripts measure the built page in Chromium: that no word is split, sticks out or runs into another, for every matter and hearing, that no name turns the text around it, and that nothing which leaves no ink passes as a name. The gate tries six windows, and slow/every_size.sh each font size from 16 to 24. Other fonts than the ones installed may be wider.
+- How the letters are drawn. Scripts measure the built page in Chromium: that no word is split, sticks out or runs into another, for every matter and hearing, that no name turns the text around it, and that no mark, symbol or control which leaves no ink passes as a name. The gate tries six windows, and slow/every_size.sh each font size from 16 to 24. They measure only the fonts that are installed.
 - What the choices, the mound, the graves and the question before forgetting say is still to come. Whole games check it against what then happens, and compare hearings, dues and leaving with a plain model.
 - The words and the place of each memory's line. Whole games compare every line, after every move, with a diary of what was said at the time.
 - That games saved before there were hearings play on, or stay as they ended, and that one saved before there were lines gets them. Three of the saves in those tests were written by those builds.
