@@ -1,8 +1,9 @@
 // Names that hold characters which can't be seen, or which set the direction of text.
 import json
-import test_tabs { css }
-import ./fixtures { holding, last_funeral, open_game, open_saved, saved_game }
+import test_tabs { css, open_tab }
+import ./fixtures { forget, holding, last_funeral, open_game, open_saved, saved_game }
 import ./rules/chronicle { chronicle_at, facing }
+import ./rules/players { play_until }
 
 with test_tabs
 
@@ -59,4 +60,34 @@ test "a Hebrew name is isolated from the words around it, and is saved as it was
   tab.click("Climb down the ladder")
   expect tab.texts(css(".telling .kicker"))[0].starts_with("\u{2068}שרה\u{2069}, aged 16")
   expect saved_game(tab).lineage.living.name == "שרה"
+}
+
+test "thirteen letters are refused, and twelve are taken, however many spaces are around them" {
+  tab = open_tab("/")
+  tab.type("Your name", "Abcdefghijklm")
+  expect tab.texts(css("#name-fault")) == ["Nobody can remember more than 12 letters."]
+  expect tab.is_disabled("Climb down the ladder")
+  tab.type("Your name", "  Abcdefghijkl  ")
+  tab.click("Climb down the ladder")
+  for age in [16, 23, 31, 42] {
+    expect tab.texts(css(".telling .kicker"))[0].starts_with("Abcdefghijkl, aged {age} · ")
+    tab.click(css(".way-closed"))
+    expect tab.texts(css(".telling .kicker"))[0].starts_with("Abcdefghijkl, aged {age} · ")
+    tab.click("Let the years pass")
+  }
+}
+
+test "a forgotten name can be typed again, and doesn't bring back the one who had it" {
+  tab = open_game(chronicle_at(4, stage => stage is :dead(_)))
+  forget(tab, "Ama")
+  tab.type("Your name", "Ama")
+  tab.click("Climb down the ladder")
+  expect tab.texts(css(".telling .kicker"))[0].starts_with("Ama, aged 16")
+  expect tab.texts(css(".layer.life-1 h3")) == ["Someone the first life"]
+
+  at_hearing = play_until(:seer, 0, saga => saga.stage is :hearing(_), from: saved_game(tab))
+  tab.store(:local, "saga", json.encode(at_hearing))
+  expect tab.texts(css(".at-issue strong")) == ["The thick west wall"]
+  expect tab.texts(css(".witness")) == ["Nobody remembers, so there is no witness."]
+  expect tab.texts(css(".layer.life-1 h3")) == ["Someone the first life"]
 }

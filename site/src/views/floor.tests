@@ -1,9 +1,23 @@
 import json
 import test_tabs { css, open_tab }
-import ../fixtures { hardest, open_as_dunu }
+import ../fixtures { hardest, open_as_dunu, open_game }
+import ../rules/chronicle { chronicle_at }
 import ../rules/players { play_until }
 
 with test_tabs
+
+test "each place under the floor says whom it waits for, until it's filled" {
+  places: List<Text> = [
+    "The founder will lie here. Until then, there is nobody to ask.",
+    "A place for the second life, who may disagree with the first.",
+    "The last place. After this one, someone must be forgotten.",
+  ]
+  expect open_tab("/").texts(css(".vacant")) == places
+  for life in 2..=4 {
+    tab = open_game(chronicle_at(life, stage => stage is :born(_)))
+    expect tab.texts(css(".vacant")) == places[life - 1..]
+  }
+}
 
 test "each ancestor recalls their own most similar matter" {
   tab = open_as_dunu(:facing(:empty_basket))

@@ -107,3 +107,31 @@ test "the eighth funeral shows what each forgetting would leave, in place of due
     "Forgetting Oren leaves 0 grain, 1 kin, 0 standing. A thin house, but a living one",
   ]
 }
+
+test "the fourth funeral rebuilds the house where it stands, and its walls and oaths remain" {
+  tab = open_as_dunu(:dead(hardest))
+  expect tab.has_text(
+    css(".summons"),
+    "The floor is full, so the house must be pulled down and rebuilt on its old walls.",
+  )
+  expect tab.count(css(".grave .changed")) > 0
+  tab.click("Forget Ama")
+  expect tab.has_text(css("dialog"), "Any walls and obligations will remain.")
+}
+
+test "the eighth funeral moves the house, and with no heir to advise no sign is struck out" {
+  tab = open_game(last_funeral(holding(4, 9, 8)))
+  expect tab.has_text(
+    css(".summons"),
+    "The town is moving across the river, and the house must be rebuilt there.",
+  )
+  expect tab.count(css(".grave .signs li")) == 9 and tab.count(css(".grave .changed")) == 0
+  tab.click("Forget Oren")
+  expect tab.has_text(
+    css("dialog"),
+    "Any walls and obligations will be settled as the house leaves.",
+  )
+  tab.click("Let the name go")
+  expect tab.is_visible("The house has lasted")
+  expect tab.count(css(".grave .signs li")) == 9 and tab.count(css(".grave .changed")) == 0
+}

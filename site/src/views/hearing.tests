@@ -160,3 +160,23 @@ test "a house with all that it could make hears four in a life, and leaves with 
   expect tab.count(css(".entries li")) == 12 and stores_shown(tab) == "10, 4, 8"
   expect not tab.overflows_horizontally(css("html, .telling, .grave"))
 }
+
+test "an oath that the eighth life puts off only waits for the leaving" {
+  tab = open_game(life_ending(8, [5, 6, 7], [(4, :seed_debt)], holding(9, 7, 6)))
+  expect tab.texts(css(".at-issue strong")) == ["First sheaves to the Aurochs"]
+  expect tab.texts(css(".telling .kicker")) == ["A hearing · The Aurochs · From the fourth life"]
+  expect tab.texts(css(".answer-keep .label, .answer-keep .terms"))
+    == ["Put it off", "Leaves 9 grain, 7 kin, 3 standing. It will be paid on leaving."]
+  tab.click(css(".answer-keep"))
+  expect tab.texts(css(".telling > :last-child")) == ["It will be paid on leaving."]
+}
+
+test "a wall that the fifth life keeps goes on giving, and one that it gives up doesn't" {
+  tab = open_game(life_ending(5, [1, 3, 4], [(1, :own_wall)], holding(5, 7, 6)))
+  expect tab.texts(css(".answer .label, .answer .terms")) == [
+    "Keep the wall",
+    "Leaves 5 grain, 7 kin, 6 standing. It goes on giving, and is given up on leaving.",
+    "Give it up",
+    "Leaves 8 grain, 7 kin, 6 standing. It will give no more.",
+  ]
+}

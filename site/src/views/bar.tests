@@ -1,0 +1,10 @@
+import test_tabs { css }
+import ../fixtures { holding, open_as_dunu }
+
+with test_tabs
+
+test "a store is marked as low at two or less" {
+  tab = open_as_dunu(:facing(:empty_basket), stores: holding(2, 3, 0))
+  expect tab.texts(css(".store.low")) == ["Grain 2", "Standing 0"]
+  expect tab.texts(css(".store:not(.low)")) == ["Kin 3"]
+}

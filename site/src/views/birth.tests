@@ -1,0 +1,17 @@
+import test_tabs { css }
+import ../fixtures { open_game }
+import ../rules/chronicle { chronicle_at }
+
+with test_tabs
+
+test "a life begins with news of the times, under a heading that says if the house is new" {
+  (life, heading, news) = each(
+    (2, "A child takes the ladder", "The times are what they were."),
+    (3, "A child takes the ladder", "The river has shrunk to a thread."),
+    (5, "A new house on the old walls", "The rains have come back."),
+  )
+  tab = open_game(chronicle_at(life, stage => stage is :born(_)))
+  expect tab.texts(css("#telling")) == [heading]
+  expect tab.texts(css("#telling + p"))
+    == ["{news} The household is yours now, with all that the dead have built and promised."]
+}
