@@ -4,9 +4,11 @@ import test_tabs { BrowserTab, css, open_tab }
 import ./rules/estate { Bequest, Legacy }
 import ./rules/lineage { Life, Memory }
 import ./rules/matter { Matter }
-import ./rules/saga { Saga, Stage, Tally }
+import ./rules/saga { Saga }
+import ./rules/stage { Stage }
 import ./rules/stores { Stores, reckon }
 import ./rules/story { Way }
+import ./rules/tally { Tally }
 import ./rules/times { Times }
 
 // A game as it's saved, but with no rules, so that a test can write anything in it.

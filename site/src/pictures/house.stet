@@ -1,7 +1,7 @@
 // The house, cut open. It has a jar for each grain, a person for each kin, and a handprint for each
 // standing.
-import ../rules/lineage { Life }
-import ../rules/saga { Saga, matters_in_a_life }
+import ../rules/lineage { Life, matters_in_a_life }
+import ../rules/saga { Saga }
 import ../rules/stores { most }
 import ./people { Person }
 import ./walls { Bequests, BrickPattern }

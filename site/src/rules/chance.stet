@@ -1,9 +1,9 @@
 // All that's left to chance: which matter comes next, which tide turns, and what a child is called.
 import random { Rng }
 import ./estate { Bequest }
-import ./lineage { Life, Lineage, name_key }
+import ./lineage { Life, Lineage, lives, matters_in_a_life, name_key }
 import ./matter { Matter }
-import ./saga { lives, longest_name, matters_in_a_life }
+import ./saga { longest_name }
 import ./story { Topic }
 import ./times { Tide, Times }
 

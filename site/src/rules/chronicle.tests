@@ -1,7 +1,8 @@
 // One house, played move by move, in which later lives meet the founder's matters again.
 import ../fixtures { dry, dry_and_crowded }
 import ./matter { Matter }
-import ./saga { Move, Saga, Stage }
+import ./saga { Move, Saga }
+import ./stage { Stage }
 import ./story { Way }
 import ./times { Times }
 

@@ -7,6 +7,8 @@ import ./matter { Matter }
 import ./story { Way }
 import ./times { Times }
 
+pub const lives = 8
+pub const matters_in_a_life = 4
 pub const most_remembered = 3
 
 pub data Memory { key matter: Matter, way: Way, went_well: Bool }

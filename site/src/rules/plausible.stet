@@ -3,8 +3,9 @@
 import ./chance
 import ./estate { Bequest }
 import ./hearing { lives_until_heard }
-import ./lineage { Life }
-import ./saga { Stage, lives, longest_name, matters_in_a_life }
+import ./lineage { Life, lives, matters_in_a_life }
+import ./saga { longest_name }
+import ./stage { Stage }
 import ./stores { Stores }
 
 // Each stage comes at its own point in a life.

@@ -7,51 +7,21 @@ import ./estate { Answer, Bequest, Legacy, dues }
 import ./hearing {
   Prospect, Testimony, is_makers_own, lives_until_heard, next_hearing, price, price_in, testimony,
 }
-import ./lineage { Life, Lineage, Memory, name_key, tidied }
+import ./lineage { Life, Lineage, Memory, lives, matters_in_a_life, name_key, tidied }
 import ./matter { Matter }
 import ./plausible { fits_hearings, fits_life, fits_stores, rings_true }
+import ./stage { Stage, bequest_at_hand, matter_at_hand }
 import ./stores { Account, Entry, Store, Stores, net, reckon }
 import ./story { Way }
+import ./tally { Tally, counts }
 import ./times { Times }
 
-pub const lives = 8
-pub const matters_in_a_life = 4
 pub const longest_name = 12
 
 // What a matter wins when it goes well, and loses when it goes badly.
 pub const stakes = 2
 
-pub type Stage =
-  | born(dues: Account?)
-  | facing(Matter)
-  | settled(Memory, Account)
-  | hearing(Bequest)
-  | heard(Bequest, Account)
-  | dead(coming: Times)
-  | left(Account)
-  // Only a game that was finished before leaving had an account ends like this. No move leads here.
-  | departed
-  | died_out(Account)
-
-pub Stage is Json
-
-pub fn Stage.has_lasted(self) -> Bool { self is :left(_) | :departed }
-
-pub fn Stage.is_over(self) -> Bool { @has_lasted() or self is :died_out(_) }
-
-// The gains and losses that led to this stage, if it lists any.
-spec fn Stage.account(self) -> Account? {
-  match self {
-    :born(account) => account
-    :settled(_, account) | :heard(_, account) | :left(account) | :died_out(account) => account
-    :facing(_) | :hearing(_) | :dead(_) | :departed => none
-  }
-}
-
 pub type Move = begin(name: Text) | settle(Way) | answer(Answer) | go_on | bury(forgotten: Int?)
-
-// `heeded` counts the choices that the dead favored, and `misled` those of them that went badly.
-pub data Tally { settled: Int = 0, went_well: Int = 0, heeded: Int = 0, misled: Int = 0 }
 
 pub type Saga {
   pub readonly lineage: Lineage,
@@ -313,13 +283,6 @@ spec fn yield_of(memory: Memory, regard: Int, store: Store) -> Int {
   stake + price + (if store == :standing { regard } else { 0 })
 }
 
-spec fn counts(before: Tally, after: Tally, went_well: Bool, was_heeded: Bool) -> Bool {
-  after.settled == before.settled + 1
-    and after.went_well == before.went_well + (if went_well { 1 } else { 0 })
-    and after.heeded == before.heeded + (if was_heeded { 1 } else { 0 })
-    and after.misled == before.misled + (if was_heeded and not went_well { 1 } else { 0 })
-}
-
 // Every ancestor, wall and oath of an earlier game is still here, and so is all that its last life
 // has lived through.
 pub spec fn Saga.keeps_all_of(self, earlier: Saga) -> Bool {
@@ -437,14 +400,6 @@ pub fn Saga.voices(self) -> List<Advice> {
   }
 }
 
-pub fn matter_at_hand(stage: Stage) -> Matter? {
-  match stage {
-    :facing(matter) => matter
-    :settled(memory, _) => memory.matter
-    else => none
-  }
-}
-
 // What's said from under the floor at a hearing, before and after the answer.
 pub fn Saga.witness(self) -> Testimony? {
   // The maker speaks just if they're remembered, and nobody bears witness at any other time.
@@ -456,13 +411,6 @@ pub fn Saga.witness(self) -> Testimony? {
   }
 
   testimony(@lineage, try bequest_at_hand(@stage))
-}
-
-pub fn bequest_at_hand(stage: Stage) -> Bequest? {
-  match stage {
-    :hearing(bequest) | :heard(bequest, _) => bequest
-    else => none
-  }
 }
 
 // Whether this ancestor is speaking to a choice that's still to be made.
@@ -595,15 +543,6 @@ fn consequences(memory: Memory, regard: Int) -> List<Entry> {
 
   if story.choice(memory.way).leaves is some(legacy) { entries.push(legacy.first_entry()) }
   entries
-}
-
-fn Tally.count(edit self, went_well: Bool, was_heeded: Bool) {
-  claim counts(old self, self, went_well, was_heeded)
-
-  @settled += 1
-  if went_well { @went_well += 1 }
-  if was_heeded { @heeded += 1 }
-  if was_heeded and not went_well { @misled += 1 }
 }
 
 fn Saga.answer(edit self, bequest: Bequest, answer: Answer) {

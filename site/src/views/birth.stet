@@ -1,6 +1,7 @@
 // The start of a life: what it inherits, and what it will be called.
 import ../game
-import ../rules/saga { NameFault, lives, longest_name }
+import ../rules/lineage { lives }
+import ../rules/saga { NameFault, longest_name }
 import ../rules/stores { Account }
 import ../rules/times { Sign }
 import ./parts { Entries, ordinal }

@@ -3,9 +3,9 @@ import icons { Icon }
 import ../game
 import ../rules/counsel { Stance, custom }
 import ../rules/estate { Bequest, Legacy }
-import ../rules/lineage { Memory }
+import ../rules/lineage { Memory, matters_in_a_life }
 import ../rules/matter { Matter }
-import ../rules/saga { matters_in_a_life, promise, stakes }
+import ../rules/saga { promise, stakes }
 import ../rules/stores { Account }
 import ../rules/story { Way }
 import ./parts { Amount, Entries, outlook, way_icon }

@@ -4,9 +4,10 @@ import widgets/dialog
 import ../game
 import ../pictures/bones { Bones }
 import ../rules/counsel { Advice, Echo }
-import ../rules/lineage { Life, most_remembered }
+import ../rules/lineage { Life, lives, most_remembered }
 import ../rules/matter { Matter }
-import ../rules/saga { Saga, bequest_at_hand, lives, matter_at_hand }
+import ../rules/saga { Saga }
+import ../rules/stage { bequest_at_hand, matter_at_hand }
 import ./lessons { Lessons }
 import ./parts { Signs, kind_icon, ordinal, outlook, way_icon }
 import ./whose_word { WhoseWord }

@@ -1,6 +1,6 @@
 // The end of a life.
 import ../game
-import ../rules/saga { lives }
+import ../rules/lineage { lives }
 import ../rules/times { Times }
 import ./ending { fortune }
 import ./lessons { Lessons }

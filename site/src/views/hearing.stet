@@ -3,7 +3,7 @@ import icons { Icon }
 import ../game
 import ../rules/estate { Answer, Bequest, Kind }
 import ../rules/hearing { verdict }
-import ../rules/saga { lives }
+import ../rules/lineage { lives }
 import ../rules/stores { Account }
 import ../stories/callers { call_about }
 import ./parts { Amount, Entries, kind_icon, levels, ordinal }

@@ -1,7 +1,8 @@
 // How to play.
 import widgets/dialog
 import ../rules/hearing { amount, lives_until_heard }
-import ../rules/saga { lives, matters_in_a_life, stakes }
+import ../rules/lineage { lives, matters_in_a_life }
+import ../rules/saga { stakes }
 import ../rules/stores { most }
 
 pub view Help(on.close) {

@@ -3,7 +3,7 @@ import ../game
 import ../pictures/house { House }
 import ../pictures/land { Land }
 import ../pictures/people { Visitor }
-import ../rules/saga { lives }
+import ../rules/lineage { lives }
 import ../stories/callers { call_about }
 import ./parts { Signs }
 
