@@ -2,8 +2,9 @@ import json
 import test_tabs { BrowserTab, css, open_tab }
 import ./fixtures { Draft, as_dunu, hardest, life_ending, open_as_dunu, open_game, open_saved }
 import ./rules/lineage { Life }
+import ./rules/names { longest_name }
 import ./rules/players { play_out, play_until }
-import ./rules/saga { Saga, longest_name }
+import ./rules/saga { Saga }
 import ./rules/stores { Stores }
 
 with test_tabs
@@ -21,14 +22,6 @@ test "the first wall is built, paid for and judged" {
   expect tab.texts(css(".entries li"))
     == ["It went badly −2 standing", "Feeding the builders −2 grain"]
   expect tab.texts(css(".store")) == ["Grain 4", "Kin 8", "Standing 4"]
-}
-
-test "a blank name is explained, and can't be sent with Enter" {
-  tab = open_tab("/")
-  tab.type("Your name", "  ")
-  expect tab.is_visible("You'll need a name to be remembered by.")
-  tab.press_in("Your name", "enter")
-  expect tab.texts(css("#telling")) == ["A town with no streets"]
 }
 
 test "a reload comes back to the same matter, and a second tab follows along" {

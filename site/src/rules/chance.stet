@@ -1,15 +1,15 @@
 // All that's left to chance: which matter comes next, which tide turns, and what a child is called.
 import random { Rng }
 import ./estate { Bequest }
-import ./lineage { Life, Lineage, lives, matters_in_a_life, name_key }
+import ./lineage { Life, Lineage, lives, matters_in_a_life }
 import ./matter { Matter }
-import ./saga { longest_name }
+import ./names { longest_name, name_key }
 import ./story { Topic }
 import ./times { Tide, Times }
 
 // Nothing is kept of the forgotten, so an heir's name can't be checked against theirs. Instead each
 // life has five names of its own to pass on, which no other life has.
-const names: List<Text> = [
+const heir_names: List<Text> = [
   "Besh", "Kira", "Dunu", "Eshi", "Tamu",
   "Ilka", "Oren", "Nuala", "Sef", "Maru",
   "Yeva", "Hadi", "Luma", "Teshe", "Orsa",
@@ -21,10 +21,10 @@ const names: List<Text> = [
 ]
 
 const names_in_a_life = 5
-claim names.size == lives * names_in_a_life
+claim heir_names.size == lives * names_in_a_life
 
 // Each name, with the key by which names are compared.
-const keyed_names: List<(Text, Text)> = names.map(name => (name, name_key(name)))
+const keyed_names: List<(Text, Text)> = heir_names.map(name => (name, name_key(name)))
 claim keyed_names.all_distinct(it => it.1)
 
 // Every life meets all three topics before it meets any of them again.

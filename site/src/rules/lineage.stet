@@ -1,9 +1,9 @@
 // The one who is living, and the dead who are remembered by name. Nothing is kept of anyone else,
 // so there is nowhere that a forgotten ancestor's advice could come from.
 import json { Json }
-import unicode
 import ./estate { Legacy }
 import ./matter { Matter }
+import ./names { NameFault }
 import ./story { Way }
 import ./times { Times }
 
@@ -28,32 +28,7 @@ pub fn Memory.legacy(self) -> Legacy? { @matter.story.choice(@way).leaves }
 pub data Life { key number: Int, name: Text, times: Times, memories: List<Memory> = [] }
 pub Life is Json
 
-// The name as it goes among the game's words, which it must never turn around. Whatever sets a
-// direction or ends a paragraph is left out, since that could break out of any wrapping. A name
-// that runs from right to left is then isolated, so that it can't swap places with its neighbors.
-pub fn Life.shown_name(self) -> Text {
-  var shown = ""
-  for char in @name.chars {
-    if char == '\u{2029}' or unicode.category(char) == :control {
-      if char.is_space() { shown.push(' ') }
-    } else if not sets_direction(char) {
-      shown.push_char(char)
-    }
-  }
-
-  if shown.chars.any(is_right_to_left) { "\u{2068}{shown}\u{2069}" } else { shown }
-}
-
-// These are Unicode's Bidi_Control characters.
-fn sets_direction(char: Char) -> Bool {
-  char is '\u{61c}' | '\u{200e}' | '\u{200f}' | '\u{202a}'..='\u{202e}' | '\u{2066}'..='\u{2069}'
-}
-
-// These are the blocks that Unicode keeps for scripts that run from right to left.
-fn is_right_to_left(char: Char) -> Bool {
-  char is '\u{590}'..='\u{8ff}' | '\u{fb1d}'..='\u{fdff}' | '\u{fe70}'..='\u{fefc}'
-    or char is '\u{10800}'..='\u{10fff}' | '\u{1e800}'..='\u{1efff}'
-}
+pub fn Life.shown_name(self) -> Text { names.shown(@name) }
 
 pub type Lineage { pub readonly living: Life, pub readonly ancestors: List<Life> }
   // There are never more than three, and nobody is forgotten while there's room.
@@ -85,35 +60,8 @@ pub fn Lineage.forgotten(self) -> List<Int> {
   List.filled_by(@living.number, number => number).filter(number => @has_forgotten(number))
 }
 
-// What's kept of a name that was typed. Unicode doesn't call these five ignorable or a space, but a
-// page draws the marks for annotations and objects as nothing, and the blank Braille cell as a gap.
-pub fn tidied(name: Str) -> Text {
-  var kept = ""
-  for char in name.chars {
-    match char {
-      '\u{fff9}'..='\u{fffc}' => {}
-      '\u{2800}' => kept.push(' ')
-      else => kept.push_char(char)
-    }
-  }
-
-  unicode.trim(kept)
-}
-
-// Names are compared as they read on the page, which draws some characters as nothing, and a run of
-// spaces as one. The key is empty if there's nothing to read.
-pub fn name_key(name: Str) -> Text {
-  var drawn = ""
-  for char in tidied(name).chars {
-    is_hidden = unicode.is_default_ignorable(char) or unicode.category(char) == :control
-    if char.is_space() or not is_hidden { drawn.push_char(char) }
-  }
-
-  unicode.name_key(unicode.words(drawn).join(" "))
-}
-
-pub fn Lineage.remembers_name(self, name: Str) -> Bool {
-  @ancestors.any(ancestor => name_key(ancestor.name) == name_key(name))
+pub fn Lineage.name_fault(self, typed: Str) -> NameFault? {
+  names.fault(typed, @ancestors.map(ancestor => ancestor.name))
 }
 
 pub fn Lineage.rename(edit self, name: Str) {

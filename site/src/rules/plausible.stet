@@ -4,7 +4,7 @@ import ./chance
 import ./estate { Bequest }
 import ./hearing { lives_until_heard }
 import ./lineage { Life, lives, matters_in_a_life }
-import ./saga { longest_name }
+import ./names { longest_name }
 import ./stage { Stage }
 import ./stores { Stores }
 

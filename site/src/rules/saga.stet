@@ -7,16 +7,15 @@ import ./estate { Answer, Bequest, Legacy, dues }
 import ./hearing {
   Prospect, Testimony, is_makers_own, lives_until_heard, next_hearing, price, price_in, testimony,
 }
-import ./lineage { Life, Lineage, Memory, lives, matters_in_a_life, name_key, tidied }
+import ./lineage { Life, Lineage, Memory, lives, matters_in_a_life }
 import ./matter { Matter }
+import ./names { tidied }
 import ./plausible { fits_hearings, fits_life, fits_stores, rings_true }
 import ./stage { Stage, bequest_at_hand, matter_at_hand }
 import ./stores { Account, Entry, Store, Stores, net, reckon }
 import ./story { Way }
 import ./tally { Tally, counts }
 import ./times { Times }
-
-pub const longest_name = 12
 
 // What a matter wins when it goes well, and loses when it goes badly.
 pub const stakes = 2
@@ -217,7 +216,7 @@ pub fn Saga.play(edit self, move: Move, luck: Int) -> Bool {
 
   var rng = random.new(luck)
   match (copy @stage, move) {
-    (:born(_), :begin(name)) if @name_fault(name) is none => @begin(name, edit rng)
+    (:born(_), :begin(name)) if @lineage.name_fault(name) is none => @begin(name, edit rng)
     (:facing(matter), :settle(way)) => @settle(matter, way)
     (:hearing(bequest), :answer(answer)) => @answer(bequest, answer)
     (:settled(_, account) | :heard(_, account), :go_on) => @stage = @stage_after(account, edit rng)
@@ -235,7 +234,7 @@ pub fn Saga.play(edit self, move: Move, luck: Int) -> Bool {
 spec fn is_allowed(saga: Saga, move: Move) -> Bool {
   ancestors = saga.lineage.ancestors
   match (saga.stage, move) {
-    (:born(_), :begin(name)) => saga.name_fault(name) is none
+    (:born(_), :begin(name)) => saga.lineage.name_fault(name) is none
     (:facing(_), :settle(_)) | (:settled(..), :go_on) => true
     (:hearing(_), :answer(_)) | (:heard(..), :go_on) => true
     (:dead(_), :bury(none)) => ancestors.size < 3
@@ -361,15 +360,6 @@ pub proof fn line_stays_true(
   prove if before.lineage.ancestors.has(named) {
     after.lineage.ancestors.has(named) or after.lineage.has_forgotten(named.number)
   }
-}
-
-pub type NameFault = blank | too_long | taken
-
-pub fn Saga.name_fault(self, name: Str) -> NameFault? {
-  kept = tidied(name)
-  if kept.is_empty() or name_key(kept).is_empty() { return :blank }
-  if kept.char_count() > longest_name { return :too_long }
-  if @lineage.remembers_name(kept) { :taken } else { none }
 }
 
 // What the dead say about the matter that's being faced, or that has just been settled.
@@ -503,7 +493,7 @@ pub fn Saga.account_of_leaving(self, forgotten: Int?) -> Account {
 }
 
 fn Saga.begin(edit self, name: Str, edit rng: Rng) {
-  require @stage is :born(_) and @name_fault(name) is none
+  require @stage is :born(_) and @lineage.name_fault(name) is none
 
   @lineage.rename(tidied(name))
   @stage = :facing(chance.next_matter(@lineage, @bequests, edit rng))

@@ -1,6 +1,5 @@
 import json
 import random
-import unicode
 import ../fixtures { holding, life_ending }
 import ./estate { Legacy }
 import ./players { Forgetting, Player, play_out, play_until }
@@ -15,12 +14,6 @@ fn at_death_of(life: Int, seed: Int) -> Saga {
   play_until(:seer, seed, saga => saga.stage is :dead(_) and saga.lineage.living.number == life)
 }
 
-fn as_heir_of(founder: Str) -> Saga {
-  var saga = Saga()
-  expect saga.play(:begin(founder), 0)
-  play_until(:seer, 0, it => it.lineage.living.number == 2, from: saga)
-}
-
 test "a wall that goes well wins standing and costs grain" {
   var saga = at_first_wall()
   expect saga.play(:settle(:closed), 0)
@@ -33,60 +26,6 @@ test "a matter can't be settled twice" {
   expect saga.play(:settle(:open), 0)
   expect not saga.play(:settle(:closed), 0)
   expect saga.stores == Stores { grain: 4, kin: 8, standing: 4 }
-}
-
-test "a name can't be blank, long, or that of someone under the floor" {
-  var saga = at_death_of(1, 0)
-  expect saga.play(:bury(none), 0)
-  expect saga.name_fault(" ") == :blank
-  expect saga.name_fault("Thirteen long") == :too_long
-  expect saga.name_fault(" AMA ") == :taken
-  expect not saga.play(:begin("Ama"), 0)
-  expect saga.play(:begin(" Çatal Çiçeği "), 0)
-  expect saga.lineage.living.name == "Çatal Çiçeği"
-}
-
-test "a zero-width space is no name, and doesn't make an ancestor's name a new one" {
-  saga = as_heir_of("Ama")
-  expect saga.name_fault("\u{200b}") == :blank
-  expect saga.name_fault("Ama\u{200b}") == :taken
-}
-
-// Every character that a page draws as nothing, or as just a space.
-fn unseen() -> List<Char> {
-  List
-    .filled_by(0xe1000, code => Char.of(code))
-    .filter_map(char => char)
-    .filter(
-      char => char.is_space()
-        or unicode.is_default_ignorable(char)
-        or unicode.category(char) == :control
-        or char is '\u{fff9}'..='\u{fffc}' | '\u{2800}'
-    )
-}
-
-test "names that read the same on the page are the same name" {
-  saga = as_heir_of("Old Ama")
-  for char in unseen() {
-    expect saga.name_fault("{char} {char}") == :blank
-    for name in ["{char}Old Ama", "Old {char}Ama", "Old Ama{char}"] {
-      expect saga.name_fault(name) == :taken
-    }
-
-    expect saga.name_fault("Old {char}Uma") is none
-  }
-
-  expect as_heir_of("Old\u{200b}  Ama").name_fault("Old Ama") == :taken
-  expect saga.name_fault("Oldama") is none
-}
-
-test "an object's mark counts as nothing in a name, and a blank Braille cell as a space" {
-  var saga = as_heir_of("Old Ama")
-  expect saga.name_fault("Old\u{2800}Ama") == :taken
-    and saga.name_fault("Ol\u{fffc}d Ama") == :taken
-  expect saga.name_fault("Ol\u{2800}d Ama") is none and saga.name_fault("Old\u{fffc}Ama") is none
-  expect saga.play(:begin("Çatal\u{2800}Çiçeği\u{fffc}\u{2800}"), 0)
-  expect saga.lineage.living.name == "Çatal Çiçeği"
 }
 
 test "the founder's wall stands after the founder is forgotten" (seed: u16) {

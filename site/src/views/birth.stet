@@ -1,7 +1,7 @@
 // The start of a life: what it inherits, and what it will be called.
 import ../game
 import ../rules/lineage { lives }
-import ../rules/saga { NameFault, longest_name }
+import ../rules/names { NameFault, longest_name }
 import ../rules/stores { Account }
 import ../rules/times { Sign }
 import ./parts { Entries, ordinal }
@@ -74,7 +74,7 @@ fn explain(fault: NameFault) -> Text {
 
 view NameForm() {
   var name = game.living.name
-  live fault = game.current.name_fault(@name)
+  live fault = game.current.lineage.name_fault(@name)
 
   <form class="actions naming" on.submit={game.play(:begin(@name))}>
     <label>
