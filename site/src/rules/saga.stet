@@ -17,6 +17,8 @@ import ./story { Way }
 import ./tally { Tally, counts }
 import ./times { Times }
 
+part saga/voices, saga/forecasts, saga/proofs
+
 // What a matter wins when it goes well, and loses when it goes badly.
 pub const stakes = 2
 
@@ -290,206 +292,6 @@ pub spec fn Saga.keeps_all_of(self, earlier: Saga) -> Bool {
     and (every bequest in earlier.bequests { lives_on(bequest, @bequests) })
     and (@lineage.ancestors.has(life)
       or every memory in life.memories { @lineage.living.memories.has(memory) })
-}
-
-// A claim can't call `play`, which edits, so the proofs below call this.
-fn Saga.after(self, move: Move, luck: Int) -> Saga {
-  var next = self
-  _ = next.play(move, luck)
-  next
-}
-
-// A new memory's line names just those who spoke about the chosen way, for what they said.
-pub proof fn line_begins_true(before: Saga, way: Way, luck: Int, stance: Stance, named: Life) {
-  require before.stage is :facing(_)
-
-  spec after = before.after(:settle(way), luck)
-  claim after.stage is :settled(memory, _)
-    and who_said(after.lineage, after.lineage.living.number, memory, stance).has(named)
-      == (before.lineage.ancestors.has(named) and any advice in before.voices() {
-        advice.speaker == named.number and advice.memory.way == way and advice.stance == stance
-      })
-
-  // Settling leaves the graves alone, and each voice is the advice of the one ancestor with its
-  // number.
-  if before.stage is :facing(matter) {
-    prove after.lineage.ancestors == before.lineage.ancestors
-    prove after.stage is :settled(memory, _) and memory.matter == matter and memory.way == way
-    prove every one in before.lineage.ancestors {
-      every other in before.lineage.ancestors { one.number != other.number or one == other }
-    }
-
-    prove every advice in before.voices() {
-      any ancestor in before.lineage.ancestors {
-        advise(ancestor, matter) == advice and advice.speaker == ancestor.number
-      }
-    }
-
-    prove if before.lineage.ancestors.has(named) and advise(named, matter) is some(advice) {
-      before.voices().has(advice) and advice.speaker == named.number
-    }
-  }
-}
-
-// No later move adds anyone to a line, and only forgetting someone takes them out of it.
-pub proof fn line_stays_true(
-  before: Saga,
-  move: Move,
-  luck: Int,
-  life: Int,
-  memory: Memory,
-  stance: Stance,
-  named: Life,
-) {
-  require life <= before.lineage.living.number
-
-  spec after = before.after(move, luck)
-  claim who_said(after.lineage, life, memory, stance).has(named)
-    == (who_said(before.lineage, life, memory, stance).has(named)
-      and not after.lineage.has_forgotten(named.number))
-
-  // A burial adds nobody older than this life, and takes out nobody who isn't forgotten.
-  prove every one in before.lineage.ancestors {
-    every other in before.lineage.ancestors { one.number != other.number or one == other }
-  }
-
-  prove if named.number < life and after.lineage.ancestors.has(named) {
-    before.lineage.ancestors.has(named)
-  }
-
-  prove if before.lineage.ancestors.has(named) {
-    after.lineage.ancestors.has(named) or after.lineage.has_forgotten(named.number)
-  }
-}
-
-// What the dead say about the matter that's being faced, or that has just been settled.
-pub fn Saga.voices(self) -> List<Advice> {
-  claim result.size <= 3
-
-  // Everyone who is remembered speaks of the matter at hand, from the likest thing in their life.
-  claim if matter_at_hand(@stage) is some(matter) {
-    result.size == @lineage.ancestors.size
-      and every i in 0..result.size { is_true_to(@lineage.ancestors[i], matter, result[i]) }
-  } else {
-    result.is_empty()
-  }
-
-  claim if matter_at_hand(@stage) is some(matter) { result == counsel(@lineage, matter) }
-
-  // Whatever the stage, nobody hears from the forgotten, or of a thing that never happened.
-  claim every advice in result {
-    any ancestor in @lineage.ancestors {
-      ancestor.number == advice.speaker and ancestor.memories.has(advice.memory)
-    }
-  }
-
-  match @stage {
-    :facing(matter) => counsel(@lineage, matter)
-    :settled(memory, _) => counsel(@lineage, memory.matter)
-    else => []
-  }
-}
-
-// What's said from under the floor at a hearing, before and after the answer.
-pub fn Saga.witness(self) -> Testimony? {
-  // The maker speaks just if they're remembered, and nobody bears witness at any other time.
-  claim if bequest_at_hand(@stage) is some(bequest) {
-    (result is none) == @lineage.has_forgotten(bequest.maker)
-      and if result is some(told) { is_makers_own(@lineage, bequest, told) }
-  } else {
-    result is none
-  }
-
-  testimony(@lineage, try bequest_at_hand(@stage))
-}
-
-// Whether this ancestor is speaking to a choice that's still to be made.
-pub fn Saga.is_speaking(self, number: Int) -> Bool {
-  @stage is :facing(_) or (@stage is :hearing(_) and @witness()?.speaker == number)
-}
-
-// This is none if it won't come up again. A hearing's moment has passed by the funeral.
-pub fn Saga.prospect(self, bequest: Bequest) -> Prospect? {
-  if @stage.is_over() or not bequest.holds() { return none }
-
-  life = bequest.maker + lives_until_heard
-  soonest = @lineage.living.number + (if @stage is :dead(_) { 1 } else { 0 })
-  if bequest.answer is none and soonest <= life <= lives { :heard_in(life) } else { :on_leaving }
-}
-
-// What a wall or an oath is said to give or take once its maker has died.
-pub type Promise = each_life(Entry) | on_leaving(Entry)
-
-pub fn promise(bequest: Bequest) -> Promise {
-  if bequest.maker < lives { return :each_life(bequest.legacy.lasting_entry()) }
-
-  // The last life can't be forgotten, so it's always there to bear witness.
-  :on_leaving(price(bequest.legacy, :end, true))
-}
-
-// Whoever is forgotten, the maker's burial brings just what was promised. That's for each life if a
-// life follows, and for leaving if none does.
-pub proof fn promise_is_kept(before: Saga, bequest: Bequest, forgotten: Int?, luck: Int) {
-  require before.stage is :dead(_) and before.lineage.can_bury(forgotten)
-  require before.bequests.has(bequest) and bequest.maker == before.lineage.living.number
-
-  spec after = before.after(:bury(forgotten), luck)
-  claim after.stage.account() is some(account) and match promise(bequest) {
-    :each_life(entry) => account.entries.has(entry) and after.lineage.living.number <= 8
-    :on_leaving(entry) => account.entries.has(entry) and after.lineage.living.number > 8
-  }
-}
-
-// What this life made that will still come up, and when.
-pub fn Saga.left_to_witness(self, maker: Int) -> List<(Legacy, Prospect)> {
-  @bequests
-    .filter(bequest => bequest.maker == maker)
-    .filter_map(bequest => (bequest.legacy, try @prospect(bequest)))
-}
-
-// What an answer would do to the stores. The page shows this, and `play` charges it.
-pub fn Saga.account_of_answer(self, bequest: Bequest, answer: Answer) -> Account {
-  spec is_remembered = any ancestor in @lineage.ancestors { ancestor.number == bequest.maker }
-  claim result == reckon(@stores, result.entries)
-  claim if @bequests.has(bequest) {
-    every store: Store {
-      net(result.entries, store) == price_in(store, bequest.legacy, answer, is_remembered)
-    }
-  }
-
-  reckon(@stores, [price(bequest.legacy, answer, testimony(@lineage, bequest) is not none)])
-}
-
-// What the heir's dues will do to the stores, whoever is forgotten.
-pub fn Saga.account_of_dues(self, coming: Times) -> Account {
-  reckon(@stores, dues(@bequests, coming))
-}
-
-// What leaving would do to the stores, if this ancestor were forgotten at the last funeral.
-pub fn Saga.account_of_leaving(self, forgotten: Int?) -> Account {
-  claim result == reckon(@stores, result.entries)
-
-  // It's the price of ending all that still holds, with a witness for each maker who hasn't been
-  // forgotten, before or now.
-  claim if @lineage.can_bury(forgotten) {
-    every store: Store {
-      net(result.entries, store) == @bequests
-        .filter(it => it.answer != :end)
-        .sum(
-          it => price_in(
-            store,
-            it.legacy,
-            :end,
-            not @lineage.has_forgotten(it.maker) and it.maker != forgotten,
-          )
-        )
-    }
-  }
-
-  entries = @bequests
-    .filter(bequest => bequest.holds())
-    .map(bequest => price(bequest.legacy, :end, @lineage.will_remember(bequest.maker, forgotten)))
-  reckon(@stores, entries)
 }
 
 fn Saga.begin(edit self, name: Str, edit rng: Rng) {
