@@ -1,4 +1,5 @@
-// A whole game. `Saga.play` is the only way to change one, so its claims cover every history.
+// A whole game, and its moves. `Saga.play` is the only way to change one, so what's proved of it
+// covers every history. The rest of this module is in saga/.
 import json { Json }
 import random { Rng }
 import ./chance
@@ -17,7 +18,7 @@ import ./story { Way }
 import ./tally { Tally, counts }
 import ./times { Times }
 
-part saga/voices, saga/forecasts, saga/proofs
+part saga/laws, saga/voices, saga/forecasts, saga/proofs
 
 // What a matter wins when it goes well, and loses when it goes badly.
 pub const stakes = 2
@@ -73,148 +74,20 @@ pub type Saga {
 
 pub Saga is Json
 
-// It's still there under its maker's number. If it was heard it stays heard, and if it was ended it
-// stays ended.
-spec fn lives_on(bequest: Bequest, later: [Bequest]) -> Bool {
-  any other in later {
-    other.legacy == bequest.legacy
-      and other.maker == bequest.maker
-      and (bequest.answer is none or other.answer == bequest.answer or other.answer == :end)
-  }
-}
-
 pub fn Saga.new() -> Saga { Saga { lineage: Lineage("Ama") } }
 
-// Returns false if the move can't be made now. `luck` seeds whatever is left to chance.
+// Returns false if the move can't be made now. `luck` seeds whatever is left to chance. What a move
+// that's made does to the game is proved in saga/laws.stet.
 pub fn Saga.play(edit self, move: Move, luck: Int) -> Bool {
-  spec before = old self
   claim never panics
-  claim result == is_allowed(before, move)
-  claim if result { comes_next(before, self) } else { self == before }
+  claim result == is_allowed(old self, move)
+  claim result or self == old self
 
-  // A life keeps its number and its times, and the heir gets the times that the funeral foretold.
-  spec life = before.lineage.living
-  claim (@lineage.living.number, @lineage.living.times) == match before.stage {
-    :dead(coming) if result => (life.number + 1, coming)
-    else => (life.number, life.times)
-  }
-
-  // It's named once, before its first matter, and takes that name to its grave.
-  claim match move {
-    :begin(name) if result => @lineage.living.name == tidied(name)
-    :bury(_) if result => true
-    else => @lineage.living.name == life.name
-  }
-
-  // What's left to chance keeps to the rules for dealing matters and for turning tides.
-  claim if result and @stage is :facing(matter) {
-    chance.is_due(matter.story.topic, @lineage.living)
-  }
-
-  claim if result and @stage is :dead(coming) { chance.turns_nothing_back(@lineage, coming) }
-
-  // Settling a matter doesn't change a word of what was said about it.
-  claim if move is :settle(_) { @voices() == before.voices() }
+  // No move but a forgetting loses anything that has been played.
+  claim move is :bury(some(_)) or @keeps_all_of(old self)
 
   // Nothing that a move does depends on whose word a life took.
   claim who_said never called
-
-  // A memory is only ever made by settling the matter at hand, and says truly how that went.
-  claim @lineage.living.memories == match (before.stage, move) {
-    (:facing(matter), :settle(way)) =>
-      life.memories + [Memory { matter, way, went_well: matter.goes_well(way, life.times) }]
-    (:dead(_), :bury(_)) if result => []
-    else => life.memories
-  }
-
-  // An ancestor is a life just as it was played, and the life that has just ended becomes one.
-  claim if result and move is :bury(_) {
-    @lineage.ancestors.last() == life and every ancestor in @lineage.ancestors {
-      before.lineage.ancestors.has(ancestor) or ancestor == life
-    }
-  } else {
-    @lineage.ancestors == before.lineage.ancestors
-  }
-
-  // Only the ancestor who is chosen is forgotten, and nobody who is forgotten comes back.
-  claim every number: Int {
-    @lineage.has_forgotten(number)
-      == (before.lineage.has_forgotten(number) or (result and move == :bury(number)))
-  }
-
-  // No other move loses anything that has been played.
-  claim move is :bury(some(_)) or @keeps_all_of(before)
-
-  // A wall or an obligation comes only from a choice that promised it, and is changed only by the
-  // answer at its own hearing, or by leaving, which ends them all.
-  spec leaves = result and move is :bury(_) and life.number == lives
-  claim @bequests == match (before.stage, move) {
-    (:facing(matter), :settle(way)) if matter.story.choice(way).leaves is some(legacy) =>
-      before.bequests + [Bequest { legacy, maker: life.number }]
-    (:hearing(heard), :answer(answer)) =>
-      before.bequests.map(it => if it == heard { Bequest { ..it, answer } } else { it })
-    _ if leaves => before.bequests.map(it => Bequest { ..it, answer: :end })
-    else => before.bequests
-  }
-
-  // Until the house leaves, nothing stops giving or taking unless the player has just said so, and
-  // nobody comes twice about the same thing, or in the wrong life.
-  claim every bequest in before.bequests {
-    @bequests.any(it => it.legacy == bequest.legacy and it.holds() == bequest.holds())
-      or (before.stage == :hearing(bequest) and move == :answer(:end))
-      or @lineage.living.number == 9
-  }
-
-  claim if @stage is :hearing(bequest) {
-    bequest.answer is none
-      and @bequests.has(bequest)
-      and @lineage.living.number == bequest.maker + 4
-  }
-
-  // The stores change only by an account that the player is shown. There's one for each matter, one
-  // for each hearing, one for leaving, and one for each new life, in which all that still holds
-  // counts, whoever has just been forgotten.
-  spec begins_a_life = result and move is :bury(_) and life.number < lives
-  claim if begins_a_life {
-    @stage.account() == reckon(before.stores, dues(before.bequests, @lineage.living.times))
-  }
-
-  claim if result and move is :settle(_) | :answer(_) | :bury(_) {
-    @stage.account() is some(account)
-      and account == reckon(before.stores, account.entries)
-      and @stores == account.after
-  } else {
-    @stores == before.stores
-  }
-
-  // A matter's account has just what the choice was said to bring.
-  claim if result and @stage is :settled(memory, account) {
-    every store: Store {
-      net(account.entries, store) == yield_of(memory, custom(before.voices(), memory.way), store)
-    }
-  }
-
-  // The heir's dues are what the funeral listed.
-  claim if begins_a_life and before.stage is :dead(coming) {
-    @stage.account() == before.account_of_dues(coming)
-  }
-
-  // An answer costs what it was shown to cost.
-  claim if (before.stage, move) is (:hearing(bequest), :answer(answer)) {
-    @stage == :heard(Bequest { ..bequest, answer }, before.account_of_answer(bequest, answer))
-  }
-
-  // Leaving costs what the last funeral showed.
-  claim if leaves and move is :bury(forgotten) {
-    @stage.account() == before.account_of_leaving(forgotten)
-  }
-
-  // The tally that's shown at the end counts what really happened.
-  claim if result and @stage is :settled(memory, _) {
-    counts(before.tally, @tally, memory.went_well, custom(before.voices(), memory.way) > 0)
-  } else {
-    @tally == before.tally
-  }
 
   var rng = random.new(luck)
   match (copy @stage, move) {
@@ -229,69 +102,6 @@ pub fn Saga.play(edit self, move: Move, luck: Int) -> Bool {
   }
 
   true
-}
-
-// Each stage takes one kind of move. Any way or answer can be chosen, and so can any of the three
-// to forget.
-spec fn is_allowed(saga: Saga, move: Move) -> Bool {
-  ancestors = saga.lineage.ancestors
-  match (saga.stage, move) {
-    (:born(_), :begin(name)) => saga.lineage.name_fault(name) is none
-    (:facing(_), :settle(_)) | (:settled(..), :go_on) => true
-    (:hearing(_), :answer(_)) | (:heard(..), :go_on) => true
-    (:dead(_), :bury(none)) => ancestors.size < 3
-    (:dead(_), :bury(some(number))) => ancestors.size == 3
-      and any ancestor in ancestors { ancestor.number == number }
-    else => false
-  }
-}
-
-// A life has four matters and then its hearings, and the house leaves after its eighth life. It
-// ends sooner only if it has no kin left, and then it shows the account that took the last of them.
-spec fn comes_next(before: Saga, after: Saga) -> Bool {
-  life = before.lineage.living
-  match before.stage {
-    :born(_) => after.stage is :facing(_)
-    :facing(_) =>
-      after.stage is :settled(memory, _) and after.lineage.living.memories.last() == memory
-    :hearing(_) => after.stage is :heard(..)
-    :settled(_, account) | :heard(_, account) if after.stores.kin == 0 =>
-      after.stage == :died_out(account)
-    :settled(..) if life.memories.size < 4 => after.stage is :facing(_)
-    :settled(..) | :heard(..) => match before.bequests.first_where(
-      it => it.answer is none and it.maker + 4 == life.number
-    ) {
-      some(bequest) => after.stage == :hearing(bequest)
-      none => after.stage is :dead(_)
-    }
-    :dead(_) if after.stores.kin == 0 => after.stage is :died_out(_)
-    :dead(_) if life.number >= 8 => after.stage is :left(_)
-    :dead(_) => after.stage is :born(some(_))
-    :left(_) | :departed | :died_out(_) => false
-  }
-}
-
-// Two are at stake, and custom is paid in standing. A wall costs two grain, and an oath pays three.
-spec fn yield_of(memory: Memory, regard: Int, store: Store) -> Int {
-  story = memory.matter.story
-  stake = if store != story.topic.stake { 0 } else if memory.went_well { 2 } else { -2 }
-  price = match story.choice(memory.way).leaves {
-    some(legacy) if legacy.kind == :wall and store == :grain => -2
-    some(legacy) if legacy.kind == :obligation and store == legacy.store => 3
-    else => 0
-  }
-
-  stake + price + (if store == :standing { regard } else { 0 })
-}
-
-// Every ancestor, wall and oath of an earlier game is still here, and so is all that its last life
-// has lived through.
-pub spec fn Saga.keeps_all_of(self, earlier: Saga) -> Bool {
-  life = earlier.lineage.living
-  (every ancestor in earlier.lineage.ancestors { @lineage.ancestors.has(ancestor) })
-    and (every bequest in earlier.bequests { lives_on(bequest, @bequests) })
-    and (@lineage.ancestors.has(life)
-      or every memory in life.memories { @lineage.living.memories.has(memory) })
 }
 
 fn Saga.begin(edit self, name: Str, edit rng: Rng) {

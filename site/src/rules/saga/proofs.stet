@@ -1,12 +1,5 @@
-// What's said before a move is borne out after it. These follow from the laws of `play`.
+// What's said before a move is borne out after it. These follow from the laws in laws.stet.
 part of saga
-
-// A claim can't call `play`, which edits, so the proofs below call this.
-fn Saga.after(self, move: Move, luck: Int) -> Saga {
-  var next = self
-  _ = next.play(move, luck)
-  next
-}
 
 // A new memory's line names just those who spoke about the chosen way, for what they said.
 pub proof fn line_begins_true(before: Saga, way: Way, luck: Int, stance: Stance, named: Life) {
@@ -57,6 +50,8 @@ pub proof fn line_stays_true(
     == (who_said(before.lineage, life, memory, stance).has(named)
       and not after.lineage.has_forgotten(named.number))
 
+  if is_allowed(before, move) { law_of_the_dead(before, move, luck) }
+
   // A burial adds nobody older than this life, and takes out nobody who isn't forgotten.
   prove every one in before.lineage.ancestors {
     every other in before.lineage.ancestors { one.number != other.number or one == other }
@@ -82,4 +77,7 @@ pub proof fn promise_is_kept(before: Saga, bequest: Bequest, forgotten: Int?, lu
     :each_life(entry) => account.entries.has(entry) and after.lineage.living.number <= 8
     :on_leaving(entry) => account.entries.has(entry) and after.lineage.living.number > 8
   }
+
+  law_of_the_living(before, :bury(forgotten), luck)
+  law_of_the_stores(before, :bury(forgotten), luck)
 }
