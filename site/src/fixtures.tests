@@ -50,7 +50,7 @@ fn ancestors() -> List<Life> {
   ]
 }
 
-// Dunu is the fourth life, and the floor is full. Ama left an obligation, and Besh a wall.
+// Dunu is the fourth life, and the floor is full. Ama left an oath, and Besh a wall.
 // Until Dunu dies, 9 matters of 13 have gone well.
 pub fn as_dunu(stage: Stage, stores: Stores = Stores {}) -> Saga {
   choices: List<(Matter, Way)> = [

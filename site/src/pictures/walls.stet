@@ -1,5 +1,4 @@
-// Each wall that can be built has its own place in the house, and each obligation is a knotted
-// cord.
+// Each wall that can be built has its own place in the house, and each oath is a knotted cord.
 import ../rules/estate { Bequest, Legacy }
 
 pub view Bequests(bequests: [Bequest]) {
@@ -9,7 +8,7 @@ pub view Bequests(bequests: [Bequest]) {
       <Wall legacy={bequest.legacy}/>
     </g>
   }
-  for i, bequest in bequests.filter(bequest => bequest.legacy.kind == :obligation) {
+  for i, bequest in bequests.filter(bequest => bequest.legacy.kind == :oath) {
     <g
       class="cord life-{bequest.maker}"
       class.ended={not bequest.holds()}

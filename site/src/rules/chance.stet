@@ -74,7 +74,7 @@ spec fn has_met_topic(life: Life, topic: Topic) -> Bool {
   any memory in life.memories { memory.matter.story.topic == topic }
 }
 
-// Nobody meets a matter twice, or one that has already left a wall or an obligation.
+// Nobody meets a matter twice, or one that has already left a wall or an oath.
 pub spec fn is_open(matter: Matter, life: Life, bequests: [Bequest]) -> Bool {
   (every memory in life.memories { memory.matter != matter })
     and (every bequest in bequests { not matter.can_leave(bequest.legacy) })
@@ -93,7 +93,7 @@ fn has_met(life: Life, matter: Matter) -> Bool {
   life.memories.any(memory => memory.matter == matter)
 }
 
-// A matter that has led to a wall or an obligation is settled for good.
+// A matter that has led to a wall or an oath is settled for good.
 fn is_over(matter: Matter, bequests: [Bequest]) -> Bool {
   claim result == any bequest in bequests { matter.can_leave(bequest.legacy) }
 

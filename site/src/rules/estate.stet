@@ -1,38 +1,39 @@
-// The walls and obligations that one life leaves to all the later ones. Nothing here knows who is
+// The walls and oaths that one life leaves to all the later ones. Nothing here knows who is
 // remembered, so forgetting someone can't change what they give or take as a life begins.
 import json { Json }
 import ./stores { Entry, Store, net }
 import ./times { Times }
 
-// A wall costs grain once and gives in every later life. An obligation is the other way round.
-pub type Kind = wall | obligation
+// A wall costs grain once and gives in every later life. An oath is the other way round.
+// SPEC.md, and the question before forgetting, call an oath an obligation.
+pub type Kind = wall | oath
 
 pub const wall_price = 2
 pub const oath_price = 3
 pub const hardship_cost = 2
 
-pub table Legacy | kind: Kind  | store: Store | title: Str {
-  shared_wall    | :wall       | :standing    | "The wall shared with the Leopards"
-  own_wall       | :wall       | :kin         | "The thick west wall"
-  storeroom      | :wall       | :grain       | "The storeroom wall"
-  roof_room      | :wall       | :kin         | "The room on the roof"
-  buttress       | :wall       | :standing    | "The buttress"
-  painted_wall   | :wall       | :standing    | "The wall of painted cranes"
-  drying_wall    | :wall       | :grain       | "The drying wall"
-  brick_debt     | :obligation | :grain       | "Barley to the Aurochs, for their bricks"
-  seed_debt      | :obligation | :grain       | "First sheaves to the Aurochs"
-  blade_tithe    | :obligation | :grain       | "A basket for the glass carriers"
-  promised_child | :obligation | :kin         | "A child to marry a Leopard"
-  herding_summer | :obligation | :kin         | "One of ours to follow the herds"
-  last_at_feast  | :obligation | :standing    | "The last place at the Aurochs' feast"
-  leopard_roof   | :obligation | :standing    | "Sweeping the Leopards' roof"
+pub table Legacy | kind: Kind | store: Store | title: Str {
+  shared_wall    | :wall      | :standing    | "The wall shared with the Leopards"
+  own_wall       | :wall      | :kin         | "The thick west wall"
+  storeroom      | :wall      | :grain       | "The storeroom wall"
+  roof_room      | :wall      | :kin         | "The room on the roof"
+  buttress       | :wall      | :standing    | "The buttress"
+  painted_wall   | :wall      | :standing    | "The wall of painted cranes"
+  drying_wall    | :wall      | :grain       | "The drying wall"
+  brick_debt     | :oath      | :grain       | "Barley to the Aurochs, for their bricks"
+  seed_debt      | :oath      | :grain       | "First sheaves to the Aurochs"
+  blade_tithe    | :oath      | :grain       | "A basket for the glass carriers"
+  promised_child | :oath      | :kin         | "A child to marry a Leopard"
+  herding_summer | :oath      | :kin         | "One of ours to follow the herds"
+  last_at_feast  | :oath      | :standing    | "The last place at the Aurochs' feast"
+  leopard_roof   | :oath      | :standing    | "Sweeping the Leopards' roof"
 }
 
 // What making it does to the stores at once.
 pub fn Legacy.first_entry(self) -> Entry {
   match @kind {
     :wall => Entry { reason: "Feeding the builders", store: :grain, amount: -wall_price }
-    :obligation => Entry { reason: "In return for the oath", store: @store, amount: oath_price }
+    :oath => Entry { reason: "In return for the oath", store: @store, amount: oath_price }
   }
 }
 
@@ -80,12 +81,12 @@ pub fn dues(bequests: [Bequest], times: Times) -> List<Entry> {
   claim every entry in result { -2 <= entry.amount <= 1 }
   claim every i in 0..held.size { result[i] == held[i].legacy.lasting_entry() }
 
-  // Each wall gives one and each obligation takes one, until it's ended. Nothing else is due but
+  // Each wall gives one and each oath takes one, until it's ended. Nothing else is due but
   // for hard times.
   claim every store: Store {
     net(result, store)
       == how_many(bequests, :wall, store)
-        - how_many(bequests, :obligation, store)
+        - how_many(bequests, :oath, store)
         - (if is_hard_on(times, store) { 2 } else { 0 })
   }
 

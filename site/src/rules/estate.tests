@@ -9,7 +9,7 @@ test "each kind of hard time costs a generation two of one store" {
   expect totals(dues([], Times { is_crowded: true })) == [0, 0, -2]
 }
 
-test "walls give and obligations take in each new life" {
+test "walls give and oaths take in each new life" {
   bequests = [
     Bequest { legacy: :storeroom, maker: 1 },
     Bequest { legacy: :promised_child, maker: 2 },

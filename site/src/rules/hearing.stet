@@ -16,13 +16,13 @@ pub fn next_hearing(bequests: [Bequest], life: Int) -> Bequest? {
 }
 
 pub table amount(kind: Kind, answer: Answer, has_witness: Bool) -> Int {
-  :obligation | :end  | true  => -2
-  :obligation | :end  | false => -6
-  :obligation | :keep | _     => -3
-  :wall       | :keep | true  => 0
-  :wall       | :keep | false => -3
-  :wall       | :end  | true  => 3
-  :wall       | :end  | false => 0
+  :oath | :end  | true  => -2
+  :oath | :end  | false => -6
+  :oath | :keep | _     => -3
+  :wall | :keep | true  => 0
+  :wall | :keep | false => -3
+  :wall | :end  | true  => 3
+  :wall | :end  | false => 0
 }
 
 // Remembering someone never costs the house anything, and it always helps with ending what they
@@ -33,10 +33,10 @@ claim every kind: Kind {
 }
 
 pub table verdict(kind: Kind, answer: Answer) -> Str {
-  :obligation | :end  => "Paid"
-  :obligation | :keep => "Put off"
-  :wall       | :keep => "Kept"
-  :wall       | :end  => "Given up"
+  :oath | :end  => "Paid"
+  :oath | :keep => "Put off"
+  :wall | :keep => "Kept"
+  :wall | :end  => "Given up"
 }
 
 pub fn price(legacy: Legacy, answer: Answer, has_witness: Bool) -> Entry {
@@ -46,8 +46,8 @@ pub fn price(legacy: Legacy, answer: Answer, has_witness: Bool) -> Entry {
   }
 
   store: Store = match (legacy.kind, answer) {
-    (:obligation, :end) => legacy.store
-    (:obligation, :keep) => :standing
+    (:oath, :end) => legacy.store
+    (:oath, :keep) => :standing
     (:wall, _) => :grain
   }
 
@@ -62,8 +62,8 @@ pub fn price(legacy: Legacy, answer: Answer, has_witness: Bool) -> Entry {
 // What an answer does to one store. Claims use this, so that a slip in `price` would show.
 pub spec fn price_in(store: Store, legacy: Legacy, answer: Answer, has_witness: Bool) -> Int {
   match (legacy.kind, answer) {
-    (:obligation, :end) if store == legacy.store => if has_witness { -2 } else { -6 }
-    (:obligation, :keep) if store == :standing => -3
+    (:oath, :end) if store == legacy.store => if has_witness { -2 } else { -6 }
+    (:oath, :keep) if store == :standing => -3
     (:wall, :keep) if store == :grain and not has_witness => -3
     (:wall, :end) if store == :grain and has_witness => 3
     else => 0

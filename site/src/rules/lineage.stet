@@ -21,7 +21,7 @@ pub fn Memory.telling(self) -> Text {
   "When {@matter.story.recalled}, I {choice.deed}. {outcome}"
 }
 
-// The wall or the obligation that came of it.
+// The wall or the oath that came of it.
 pub fn Memory.legacy(self) -> Legacy? { @matter.story.choice(@way).leaves }
 
 // Lives are numbered from 1, in the order in which they're played.

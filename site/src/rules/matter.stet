@@ -35,7 +35,7 @@ pub fn Matter.goes_well(self, way: Way, times: Times) -> Bool {
   times.has(@story.choice(way).needs)
 }
 
-// The walls and obligations that could come of it.
+// The walls and oaths that could come of it.
 pub fn Matter.legacies(self) -> List<Legacy> {
   claim every legacy: Legacy { result.has(legacy) == @can_leave(legacy) }
 
@@ -60,7 +60,7 @@ test "giving grain away goes well in wet years, and badly in dry ones" {
   expect Matter.empty_basket.goes_well(:closed, Times { is_dry: true })
 }
 
-test "each wall and obligation comes from just one matter" {
+test "each wall and oath comes from just one matter" {
   all = Matter.all.flat_map(matter => matter.legacies())
   for legacy in Legacy.all { expect all.count(other => other == legacy) == 1 }
 }

@@ -28,8 +28,8 @@ fn Model.pay(edit self, changes: [(Store, Int)]) {
 fn Model.price(self, deed: Deed, answer: Answer) -> (Store, Int) {
   has_witness = @graves.has(deed.maker)
   match (deed.legacy.kind, answer) {
-    (:obligation, :end) => (deed.legacy.store, if has_witness { -2 } else { -6 })
-    (:obligation, :keep) => (:standing, -3)
+    (:oath, :end) => (deed.legacy.store, if has_witness { -2 } else { -6 })
+    (:oath, :keep) => (:standing, -3)
     (:wall, :keep) => (:grain, if has_witness { 0 } else { -3 })
     (:wall, :end) => (:grain, if has_witness { 3 } else { 0 })
   }

@@ -54,7 +54,7 @@ fn Player.answer(self, saga: Saga, bequest: Bequest, edit rng: Rng) -> Answer {
   if self is :careless | :fool { return Answer.all[rng.below(2)] }
   keeps = match bequest.legacy.kind {
     :wall => not saga.lineage.has_forgotten(bequest.maker)
-    :obligation => saga.account_of_answer(bequest, :end).after.kin == 0
+    :oath => saga.account_of_answer(bequest, :end).after.kin == 0
   }
 
   if keeps { :keep } else { :end }

@@ -71,7 +71,7 @@ test "a house that lasts has eight lives of four matters, and builds nothing twi
 // The house swore oaths, and had to answer for what it had left before it died.
 fn is_ruined_by_oaths(saga: Saga) -> Bool {
   saga.stage is :died_out(_)
-    and saga.bequests.any(bequest => bequest.legacy.kind == :obligation)
+    and saga.bequests.any(bequest => bequest.legacy.kind == :oath)
     and saga.bequests.any(bequest => bequest.answer is not none)
 }
 

@@ -57,7 +57,7 @@ view Reckoning() {
   <p class="dig">
     "Nine thousand years later, someone with a trowel finds {burials.with_noun("burial", "burials")}, "
     "{bequeathed(:wall).with_noun("added wall", "added walls")} and "
-    "{bequeathed(:obligation).with_noun("knotted cord", "knotted cords")}. "
+    "{bequeathed(:oath).with_noun("knotted cord", "knotted cords")}. "
     "She writes: “Purpose unknown. Probably ritual.”"
   </p>
 }

@@ -104,7 +104,7 @@ test "a rebuilding shows what each ancestor knows, and can't be skipped" {
   expect tab.texts(css("main button")) == ["Forget Ama", "Forget Besh", "Forget Kira"]
 }
 
-test "a forgotten name is nowhere on the page or in what's saved, but its obligation is paid" {
+test "a forgotten name is nowhere on the page or in what's saved, but its oath is paid" {
   tab = open_as_dunu(:dead(hardest))
   tab.click("Forget Ama")
   tab.click("Not yet")

@@ -9,20 +9,20 @@ import ../stories/callers { call_about }
 import ./parts { Amount, Entries, kind_icon, levels, ordinal }
 
 table label(kind: Kind, answer: Answer) -> Str {
-  :obligation | :end  => "Pay the oath"
-  :obligation | :keep => "Put it off"
-  :wall       | :keep => "Keep the wall"
-  :wall       | :end  => "Give it up"
+  :oath | :end  => "Pay the oath"
+  :oath | :keep => "Put it off"
+  :wall | :keep => "Keep the wall"
+  :wall | :end  => "Give it up"
 }
 
 // Nothing falls due after the last life, so what's kept then only waits for the leaving.
 table sequel(kind: Kind, answer: Answer, has_heir: Bool) -> Str {
-  :obligation | :end  | _     => "It will take no more."
-  :obligation | :keep | true  => "It goes on taking, and is paid on leaving."
-  :obligation | :keep | false => "It will be paid on leaving."
-  :wall       | :keep | true  => "It goes on giving, and is given up on leaving."
-  :wall       | :keep | false => "It will be given up on leaving."
-  :wall       | :end  | _     => "It will give no more."
+  :oath | :end  | _     => "It will take no more."
+  :oath | :keep | true  => "It goes on taking, and is paid on leaving."
+  :oath | :keep | false => "It will be paid on leaving."
+  :wall | :keep | true  => "It goes on giving, and is given up on leaving."
+  :wall | :keep | false => "It will be given up on leaving."
+  :wall | :end  | _     => "It will give no more."
 }
 
 pub view Hearing(bequest: Bequest) {

@@ -36,10 +36,10 @@ pub view Help(on.close) {
     </p>
     <ul class="prices">
       <li>
-        "Paying an oath costs {-amount(:obligation, :end, true)} of its store with a witness, and "
-        "{-amount(:obligation, :end, false)} without."
+        "Paying an oath costs {-amount(:oath, :end, true)} of its store with a witness, and "
+        "{-amount(:oath, :end, false)} without."
       </li>
-      <li>"Putting it off costs {-amount(:obligation, :keep, true)} standing either way."</li>
+      <li>"Putting it off costs {-amount(:oath, :keep, true)} standing either way."</li>
       <li>
         "Keeping a wall is free with a witness, and costs {-amount(:wall, :keep, false)} grain without."
       </li>

@@ -25,8 +25,8 @@ pub table way_icon(way: Way) -> Drawing {
 }
 
 pub table kind_icon(kind: Kind) -> Drawing {
-  :wall       => icons.brick_wall
-  :obligation => icons.link
+  :wall => icons.brick_wall
+  :oath => icons.link
 }
 
 table sign_icon(sign: Sign) -> Drawing {

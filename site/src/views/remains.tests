@@ -15,7 +15,7 @@ test "the mound is empty until something is built" {
     == ["The thick west wall +1 kin each life To be heard in the fifth life"]
 }
 
-test "a forgotten ancestor's layer loses its name and keeps its obligation" {
+test "a forgotten ancestor's layer loses its name and keeps its oath" {
   tab = open_as_dunu(:dead(hardest))
   left: List<Text> = [
     "The drying wall +1 grain each life To be heard in the sixth life",

@@ -126,7 +126,7 @@ pub proof fn law_of_walls_and_oaths(before: Saga, move: Move, luck: Int) {
   spec life = before.lineage.living
   spec after = before.after(move, luck)
 
-  // A wall or an obligation comes only from a choice that promised it, and is changed only by the
+  // A wall or an oath comes only from a choice that promised it, and is changed only by the
   // answer at its own hearing, or by leaving, which ends them all.
   claim after.bequests == match (before.stage, move) {
     (:facing(matter), :settle(way)) if matter.story.choice(way).leaves is some(legacy) =>
@@ -200,7 +200,7 @@ spec fn yield_of(memory: Memory, regard: Int, store: Store) -> Int {
   stake = if store != story.topic.stake { 0 } else if memory.went_well { 2 } else { -2 }
   price = match story.choice(memory.way).leaves {
     some(legacy) if legacy.kind == :wall and store == :grain => -2
-    some(legacy) if legacy.kind == :obligation and store == legacy.store => 3
+    some(legacy) if legacy.kind == :oath and store == legacy.store => 3
     else => 0
   }
 
