@@ -5,9 +5,6 @@ import ./stores { Entry, Store }
 
 pub const lives_until_heard = 4
 
-// When a wall or an oath will next come up.
-pub type Prospect = heard_in(life: Int) | on_leaving
-
 // What this life has to hear next. Walls and oaths are listed in the order made.
 pub fn next_hearing(bequests: [Bequest], life: Int) -> Bequest? {
   bequests.first_where(

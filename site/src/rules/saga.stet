@@ -6,7 +6,7 @@ import ./chance
 import ./counsel { Advice, Stance, advise, counsel, custom, is_true_to, who_said }
 import ./estate { Answer, Bequest, Legacy, dues }
 import ./hearing {
-  Prospect, Testimony, is_makers_own, lives_until_heard, next_hearing, price, price_in, testimony,
+  Testimony, is_makers_own, lives_until_heard, next_hearing, price, price_in, testimony,
 }
 import ./lineage { Life, Lineage, Memory, lives, matters_in_a_life }
 import ./matter { Matter }

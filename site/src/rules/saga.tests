@@ -109,13 +109,14 @@ test "everything comes up just when it was said that it would" (player: Player, 
     }
 
     if saga.stage is :hearing(bequest) {
-      expect foretold.swap_remove(bequest.legacy)
-        == some(some(:heard_in(saga.lineage.living.number)))
+      due = Prospect.until_hearing(bequest.legacy.lasting_entry(), saga.lineage.living.number)
+      expect foretold.swap_remove(bequest.legacy) == some(some(due))
     }
 
     if saga.stage is :dead(_) and saga.lineage.living.number == lives {
       for bequest in saga.bequests {
-        expect (saga.prospect(bequest) == :on_leaving) == bequest.holds()
+        waits = saga.prospect(bequest) is some(:until_leaving(_) | :only_on_leaving(_))
+        expect waits == bequest.holds()
       }
     }
 

@@ -5,10 +5,11 @@ import ../rules/counsel { Stance, custom }
 import ../rules/estate { Bequest, Legacy }
 import ../rules/lineage { Memory, matters_in_a_life }
 import ../rules/matter { Matter }
-import ../rules/saga { promise, stakes }
+import ../rules/saga { stakes }
 import ../rules/stores { Account }
 import ../rules/story { Way }
-import ./parts { Amount, Entries, outlook, way_icon }
+import ./parts { Amount, Entries, way_icon }
+import ./prospect { Figure, outlook }
 import ./whose_word { WhoseWord }
 
 // How old someone is at each of the matters of their life.
@@ -59,20 +60,16 @@ view Whisper(speaker: Int, stance: Stance) {
 
 view Terms(legacy: Legacy) {
   now = legacy.first_entry()
-  bequest = Bequest { legacy, maker: game.living.number }
-  promised = promise(bequest)
-  :each_life(later) | :on_leaving(later) = promised
+  prospect = game.current.prospect(Bequest { legacy, maker: game.living.number })
+    else panic("whatever can still be made has a prospect")
 
   <span class="terms">
     if legacy.kind == :wall { "A wall: " } else { "An oath: " }
     <Amount store={now.store} amount={now.amount}/>
     " now, "
-    <Amount store={later.store} amount={later.amount}/>
-    if promised is :each_life(_) { " each later life" } else { " on leaving" }
+    <Figure prospect={prospect} each_life="each later life"/>
   </span>
-  if promised is :each_life(_) and game.current.prospect(bequest) is some(prospect) {
-    <span class="outlook">{outlook(prospect)}</span>
-  }
+  if outlook(prospect) is some(words) { <span class="outlook">{words}</span> }
 }
 
 pub view Outcome(memory: Memory, account: Account) {

@@ -9,7 +9,8 @@ import ../rules/matter { Matter }
 import ../rules/saga { Saga }
 import ../rules/stage { bequest_at_hand, matter_at_hand }
 import ./lessons { Lessons }
-import ./parts { Signs, kind_icon, ordinal, outlook, way_icon }
+import ./parts { Signs, kind_icon, ordinal, way_icon }
+import ./prospect { outlook }
 import ./whose_word { WhoseWord }
 
 pub view Floor() {
@@ -87,7 +88,10 @@ view LeftToWitness(maker: Int) {
       for (legacy, prospect) in left key legacy {
         <li>
           <Icon name={kind_icon(legacy.kind)}/>
-          <span>"{legacy.title} "<small>{outlook(prospect)}</small></span>
+          <span>
+            "{legacy.title} "
+            if outlook(prospect) is some(words) { <small>{words}</small> }
+          </span>
         </li>
       }
     </ul>

@@ -7,6 +7,7 @@ import ../rules/lineage { lives }
 import ../rules/stores { Account }
 import ../stories/callers { call_about }
 import ./parts { Amount, Entries, kind_icon, levels, ordinal }
+import ./prospect { Figure }
 
 table label(kind: Kind, answer: Answer) -> Str {
   :oath | :end  => "Pay the oath"
@@ -28,7 +29,7 @@ table sequel(kind: Kind, answer: Answer, has_heir: Bool) -> Str {
 pub view Hearing(bequest: Bequest) {
   legacy = bequest.legacy
   call = call_about(legacy)
-  lasting = legacy.lasting_entry()
+  prospect = game.current.prospect(bequest) else panic("what is being heard still holds")
   answers: List<Answer> = if legacy.kind == :wall { [:keep, :end] } else { [:end, :keep] }
 
   <section class="telling">
@@ -38,7 +39,7 @@ pub view Hearing(bequest: Bequest) {
     <p class="at-issue">
       <Icon name={kind_icon(legacy.kind)}/>
       <strong>"{legacy.title} "</strong>
-      <small><Amount store={lasting.store} amount={lasting.amount}/>" each life"</small>
+      <small><Figure prospect={prospect}/></small>
     </p>
     <p class="witness">
       if game.current.lineage.ancestor(bequest.maker) is some(maker) {

@@ -1,7 +1,6 @@
 // Small pieces that several parts of the page share.
 import icons { Drawing, Icon }
 import ../rules/estate { Kind }
-import ../rules/hearing { Prospect }
 import ../rules/stores { Account, Store, Stores }
 import ../rules/story { Topic, Way }
 import ../rules/times { Sign, Tide, Times }
@@ -48,13 +47,6 @@ pub table ordinal(number: Int) -> Str {
   7    => "seventh"
   8    => "eighth"
   else => "next"
-}
-
-pub fn outlook(prospect: Prospect) -> Text {
-  match prospect {
-    :heard_in(life) => "To be heard in the {ordinal(life)} life"
-    :on_leaving => "To be settled on leaving"
-  }
 }
 
 pub fn signed(amount: Int) -> Text {

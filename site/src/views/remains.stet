@@ -4,8 +4,8 @@ import ../game
 import ../pictures/stratum { Stratum }
 import ../rules/estate { Bequest }
 import ../rules/hearing { verdict }
-import ../rules/saga { promise }
-import ./parts { Amount, kind_icon, ordinal, outlook }
+import ./parts { kind_icon, ordinal }
+import ./prospect { Figure, outlook }
 
 pub view Remains() {
   lineage = game.current.lineage
@@ -58,22 +58,17 @@ view Layer(number: Int, left: [Bequest]) {
 
 view Find(bequest: Bequest) {
   legacy = bequest.legacy
-  promised = promise(bequest)
   prospect = game.current.prospect(bequest)
 
   <li class.ended={not bequest.holds()}>
     <Icon name={kind_icon(legacy.kind)}/>
     <span>"{legacy.title} "</span>
-    if promised is :each_life(entry) and bequest.holds() {
-      <small><Amount store={entry.store} amount={entry.amount}/>" each life"</small>
-    } else if promised is :on_leaving(entry) and prospect is not none {
-      <small><Amount store={entry.store} amount={entry.amount}/>" on leaving"</small>
-    }
+    if prospect is some(coming) { <small><Figure prospect={coming}/></small> }
     if bequest.answer is some(answer) {
       <small class="answered">" "<b>{verdict(legacy.kind, answer)}</b></small>
     }
-    if promised is :each_life(_) and prospect is some(coming) {
-      <small class="outlook">" {outlook(coming)}"</small>
+    if prospect is some(coming) and outlook(coming) is some(words) {
+      <small class="outlook">" {words}"</small>
     }
   </li>
 }

@@ -1,26 +1,41 @@
 // What the page can say of things to come. A move charges the very accounts that are shown here.
 part of saga
 
-// This is none if it won't come up again. A hearing's moment has passed by the funeral.
+// What a wall or an oath will do next.
+pub type Prospect =
+  // It gives or takes in each life, and has its hearing to come.
+  | until_hearing(each_life: Entry, life: Int)
+  // It gives or takes in each life, and no hearing is still to come, so leaving will settle it.
+  | until_leaving(each_life: Entry)
+  // The last life made it, so all that it will do is bring its price as the house leaves.
+  | only_on_leaving(price: Entry)
+  // The game ended while it still gave or took.
+  | never_settled(each_life: Entry)
+
+// This is none if it has been ended, or if the game is over and it never gave or took.
 pub fn Saga.prospect(self, bequest: Bequest) -> Prospect? {
-  if @stage.is_over() or not bequest.holds() { return none }
+  if not bequest.holds() { return none }
+  if bequest.maker >= lives {
+    if @stage.is_over() { return none }
 
-  life = bequest.maker + lives_until_heard
+    // The last life can't be forgotten, so it's always there to bear witness.
+    return :only_on_leaving(price(bequest.legacy, :end, true))
+  }
+
+  each_life = bequest.legacy.lasting_entry()
+  if @stage.is_over() { return :never_settled(each_life) }
+
+  // A hearing's moment has passed by the funeral.
   soonest = @lineage.living.number + (if @stage is :dead(_) { 1 } else { 0 })
-  if bequest.answer is none and soonest <= life <= lives { :heard_in(life) } else { :on_leaving }
+  life = bequest.maker + lives_until_heard
+  if bequest.answer is none and soonest <= life <= lives {
+    :until_hearing(each_life, life)
+  } else {
+    :until_leaving(each_life)
+  }
 }
 
-// What a wall or an oath is said to give or take once its maker has died.
-pub type Promise = each_life(Entry) | on_leaving(Entry)
-
-pub fn promise(bequest: Bequest) -> Promise {
-  if bequest.maker < lives { return :each_life(bequest.legacy.lasting_entry()) }
-
-  // The last life can't be forgotten, so it's always there to bear witness.
-  :on_leaving(price(bequest.legacy, :end, true))
-}
-
-// What this life made that will still come up, and when.
+// At a funeral, this is what an ancestor made that will still come up, and when.
 pub fn Saga.left_to_witness(self, maker: Int) -> List<(Legacy, Prospect)> {
   @bequests
     .filter(bequest => bequest.maker == maker)

@@ -66,16 +66,24 @@ pub proof fn line_stays_true(
   }
 }
 
-// Whoever is forgotten, the maker's burial brings just what was promised. That's for each life if a
-// life follows, and for leaving if none does.
-pub proof fn promise_is_kept(before: Saga, bequest: Bequest, forgotten: Int?, luck: Int) {
+// Whoever is forgotten, the maker's burial brings just what was promised, at whichever `moment` the
+// promise was made. That's for each life if a life follows, and for leaving if none does.
+pub proof fn promise_is_kept(
+  moment: Saga,
+  before: Saga,
+  bequest: Bequest,
+  forgotten: Int?,
+  luck: Int,
+) {
   require before.stage is :dead(_) and before.lineage.can_bury(forgotten)
   require before.bequests.has(bequest) and bequest.maker == before.lineage.living.number
 
   spec after = before.after(:bury(forgotten), luck)
-  claim after.stage.account() is some(account) and match promise(bequest) {
-    :each_life(entry) => account.entries.has(entry) and after.lineage.living.number <= 8
-    :on_leaving(entry) => account.entries.has(entry) and after.lineage.living.number > 8
+  claim after.stage.account() is some(account) and match moment.prospect(bequest) {
+    some(:until_hearing(entry, _) | :until_leaving(entry) | :never_settled(entry)) =>
+      account.entries.has(entry) and after.lineage.living.number <= 8
+    some(:only_on_leaving(entry)) => account.entries.has(entry) and after.lineage.living.number > 8
+    none => moment.stage.is_over() and after.lineage.living.number > 8
   }
 
   law_of_the_living(before, :bury(forgotten), luck)

@@ -1,5 +1,4 @@
 // What a wall or an oath is said to give and take, on its choice and in the mound.
-import json
 import test_tabs { css }
 import ../fixtures { choice_that_leaves, facing_last, forget, holding, open_game, stores_shown }
 import ../rules/estate { Legacy }
