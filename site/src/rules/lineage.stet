@@ -28,6 +28,9 @@ pub fn Memory.legacy(self) -> Legacy? { @matter.story.choice(@way).leaves }
 pub data Life { key number: Int, name: Text, times: Times, memories: List<Memory> = [] }
 pub Life is Json
 
+// After the last life, the house leaves.
+pub fn Life.has_heir(self) -> Bool { @number < lives }
+
 pub fn Life.shown_name(self) -> Text { names.shown(@name) }
 
 pub type Lineage { pub readonly living: Life, pub readonly ancestors: List<Life> }

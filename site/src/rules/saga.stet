@@ -171,7 +171,7 @@ fn Saga.stage_after(self, account: Account, edit rng: Rng) -> Stage {
 fn Saga.bury(edit self, forgotten: Int?, coming: Times, edit rng: Rng) {
   require @stage == :dead(coming) and @lineage.can_bury(forgotten)
 
-  is_leaving = @lineage.living.number == lives
+  is_leaving = not @lineage.living.has_heir()
   account = if is_leaving { @account_of_leaving(forgotten) } else { @account_of_dues(coming) }
 
   @lineage.bury(forgotten, chance.heir_name(@lineage, edit rng), coming)

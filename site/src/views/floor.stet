@@ -4,7 +4,7 @@ import widgets/dialog
 import ../game
 import ../pictures/bones { Bones }
 import ../rules/counsel { Advice, Echo }
-import ../rules/lineage { Life, lives, most_remembered }
+import ../rules/lineage { Life, most_remembered }
 import ../rules/matter { Matter }
 import ../rules/saga { Saga }
 import ../rules/stage { bequest_at_hand, matter_at_hand }
@@ -38,7 +38,7 @@ view Grave(ancestor: Life) {
 
   // An ancestor's times are compared with those of whoever they will advise next.
   live times = match game.current.stage {
-    :dead(coming) if game.living.number < lives => coming
+    :dead(coming) if game.living.has_heir() => coming
     :dead(_) | :left(_) | :departed | :died_out(_) => ancestor.times
     else => game.living.times
   }
@@ -100,11 +100,7 @@ view LeftToWitness(maker: Int) {
 
 fn cost_of_forgetting(saga: Saga, number: Int) -> Text {
   titles = saga.left_to_witness(number).map(((legacy, _)) => "“{legacy.title}”")
-  fate = if saga.lineage.living.number < lives {
-    "remain"
-  } else {
-    "be settled as the house leaves"
-  }
+  fate = if saga.lineage.living.has_heir() { "remain" } else { "be settled as the house leaves" }
 
   "The name and the advice will be gone for good. Any walls and obligations will {fate}. "
     + if titles.is_empty() {

@@ -1,6 +1,5 @@
 // The end of a life.
 import ../game
-import ../rules/lineage { lives }
 import ../rules/times { Times }
 import ./ending { fortune }
 import ./lessons { Lessons }
@@ -14,7 +13,7 @@ pub view Funeral(coming: Times) {
     <h2 id="telling" tabindex="-1">"{life.shown_name()} has died"</h2>
     <p>"All of {life.shown_name()}'s advice will come from these four things."</p>
     <Lessons life={life}/>
-    if life.number < lives {
+    if life.has_heir() {
       <p class="kicker">"The times to come"</p>
       <Signs times={coming} beside={life.times} aria-label="The times to come"/>
       <HeirsDues coming={coming}/>
@@ -23,7 +22,7 @@ pub view Funeral(coming: Times) {
     }
     if game.current.lineage.is_full() {
       <p class="summons">
-        if life.number < lives {
+        if life.has_heir() {
           "The floor is full, so the house must be pulled down and rebuilt on its old walls. "
         } else {
           "The town is moving across the river, and the house must be rebuilt there. "

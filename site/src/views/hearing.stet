@@ -3,7 +3,6 @@ import icons { Icon }
 import ../game
 import ../rules/estate { Answer, Bequest, Kind }
 import ../rules/hearing { verdict }
-import ../rules/lineage { lives }
 import ../rules/stores { Account }
 import ../stories/callers { call_about }
 import ./parts { Amount, Entries, kind_icon, levels, ordinal }
@@ -70,7 +69,7 @@ view AnswerButton(bequest: Bequest, answer: Answer) {
       if account.after.kin == 0 {
         <b class="fatal">"No kin would be left."</b>
       } else {
-        "Leaves {levels(account.after)}. {sequel(kind, answer, game.living.number < lives)}"
+        "Leaves {levels(account.after)}. {sequel(kind, answer, game.living.has_heir())}"
       }
     </span>
   </button>
@@ -84,7 +83,7 @@ pub view Heard(bequest: Bequest, account: Account) {
     <p class="kicker">"A hearing · {call_about(bequest.legacy).title}"</p>
     <h2 id="telling" tabindex="-1">{verdict(kind, answer)}</h2>
     <Entries account={account}/>
-    <p class="why">{sequel(kind, answer, game.living.number < lives)}</p>
+    <p class="why">{sequel(kind, answer, game.living.has_heir())}</p>
   </section>
   <div class="actions">
     <button type="button" class="primary" on.click={game.play(:go_on)}>"See the caller off"</button>
