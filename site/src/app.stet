@@ -20,7 +20,12 @@ claim before game.save(shown, next) {
     or next.keeps_all_of(shown)
 }
 
-claim never uses Storage.set except [game.save]
+// The only other write is of a game that another tab has saved.
+claim before game.catch_up(newest) {
+  any game.missed_game returned some(found) { found == newest }
+}
+
+claim never uses Storage.set except [game.save, game.catch_up]
 
 view Page() {
   <div class="light">

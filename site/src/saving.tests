@@ -127,3 +127,10 @@ test "with room a move is saved, unless its tab is behind and catches up" {
     if is_saved { known[place] = stored(tab) }
   }
 }
+
+test "a tab that couldn't save puts the focus on the game that it catches up with" {
+  tab = with_an_unsaved_move(true)
+  tab.focus("How to play")
+  tab.store(:local, "saga", json.encode(facing(2, :two_suitors)))
+  expect heading(tab) == "The silent brother" and tab.is_focused(css("#telling"))
+}
