@@ -1,11 +1,13 @@
 import json
 import test_tabs { BrowserTab, css, open_tab }
-import ./fixtures { Draft, as_dunu, hardest, life_ending, open_as_dunu, open_game, open_saved }
 import ./rules/lineage { Life }
 import ./rules/names { longest_name }
-import ./rules/players { play_out, play_until }
 import ./rules/saga { Saga }
 import ./rules/stores { Stores }
+import ./testing/by_hand { as_dunu, hardest, life_ending }
+import ./testing/drafts { draft_of }
+import ./testing/players { at_death_of, at_matter, play_out, play_until }
+import ./testing/tabs { forget, open_as_dunu, open_game, open_saved }
 
 with test_tabs
 
@@ -39,17 +41,9 @@ fn save_unheard(tab: BrowserTab, saga: Saga) {
   tab.store(:local, "saga", json.encode(saga), is_heard: false)
 }
 
-fn facing_after(matters: Int) -> Saga {
-  play_until(:seer, 0, saga => saga.stage is :facing(_) and saga.tally.settled == matters)
-}
-
-fn at_death_of(life: Int) -> Saga {
-  play_until(:seer, 0, saga => saga.stage is :dead(_) and saga.lineage.living.number == life)
-}
-
 test "a choice in a tab that has fallen behind doesn't settle the next matter" {
-  tab = open_game(facing_after(0))
-  newer = facing_after(1)
+  tab = open_game(at_matter(1))
+  newer = at_matter(2)
   :facing(next) = newer.stage else panic("a matter should be waiting")
   save_unheard(tab, newer)
   expect tab.texts(css("#telling")) == ["The first wall"]
@@ -69,15 +63,14 @@ test "a tab that has fallen behind forgets nobody at a later funeral" {
   newer = play_until(:seer, 0, saga => saga.stage is :dead(_), from: newer)
   tab = open_game(shown)
   save_unheard(tab, newer)
-  tab.click("Forget Ama")
-  tab.click("Let the name go")
+  forget(tab, "Ama")
   expect tab.stored(:local, "saga") == json.encode(newer)
   expect tab.texts(css("#telling")) == ["{newer.lineage.living.name} has died"]
 }
 
 test "an ending that's left open doesn't wipe out a house that was founded since" {
   tab = open_game(play_out(each(:seer, :fool), 0))
-  newer = facing_after(5)
+  newer = at_matter(6)
   save_unheard(tab, newer)
   tab.click("Found another house")
   expect tab.stored(:local, "saga") == json.encode(newer)
@@ -95,7 +88,7 @@ test "an ending that's left open doesn't wipe out a later one" {
 
 test "starting over in a tab that has fallen behind doesn't abandon a house that it never showed" {
   tab = open_tab("/")
-  newer = facing_after(25)
+  newer = at_matter(26)
   save_unheard(tab, newer)
   tab.click("Start over")
   tab.click("Abandon it")
@@ -151,7 +144,7 @@ test "no button changes a game that its tab wasn't showing when it was pressed" 
 test "a yes counts only for the game that the question was about" {
   tab = open_game(at_death_of(4))
   tab.click(each("Start over", "Forget Ama"))
-  newer = each(at_death_of(5), facing_after(5), play_out(:seer, 0))
+  newer = each(at_death_of(5), at_matter(6), play_out(:seer, 0))
   tab.store(:local, "saga", json.encode(newer), is_heard: each(true, false))
   tab.click(css("dialog .danger"))
   expect tab.stored(:local, "saga") == json.encode(newer)
@@ -266,7 +259,7 @@ test "the funeral of someone with a wide name fits a phone" {
 }
 
 fn with_every_name(saga: Saga, name: Str) -> Text {
-  var draft = json.decode<Draft>(json.encode(saga))
+  var draft = draft_of(saga)
   draft.lineage.living.name = name
   for edit ancestor in draft.lineage.ancestors { ancestor.name = name }
   json.encode(draft)
@@ -298,8 +291,7 @@ test "random steps never break the page" {
 
 test "a new life is told how the times have turned" {
   tab = open_as_dunu(:dead(hardest))
-  tab.click("Forget Besh")
-  tab.click("Let the name go")
+  forget(tab, "Besh")
   expect tab.texts(css("#telling")) == ["A new house on the old walls"]
   expect tab.texts(css(".telling strong")) == ["The travelers have stopped coming."]
 }
@@ -327,14 +319,14 @@ test "an oath shows its terms, is named as what will outlast you, and moves the 
 }
 
 test "a choice says when its wall or oath will be heard, or that leaving settles it" {
-  tab = open_game(facing_after(0))
+  tab = open_game(at_matter(1))
   expect tab.texts(css(".choice .outlook")) == List.filled(3, "To be heard in the fifth life")
 
   fourth = as_dunu(:facing(:spoiled_seed))
   tab.store(:local, "saga", json.encode(fourth))
   expect tab.texts(css(".choice .outlook")) == ["To be heard in the eighth life"]
 
-  var fifth = json.decode<Draft>(json.encode(as_dunu(:dead(hardest))))
+  var fifth = draft_of(as_dunu(:dead(hardest)))
   fifth.lineage.ancestors = fifth.lineage.ancestors[1..] + [fifth.lineage.living]
   fifth.lineage.living = Life { number: 5, name: "Eshi", times: hardest }
   fifth.stage = fourth.stage

@@ -1,9 +1,11 @@
 // Games that earlier builds saved. Those in rules/golden are those builds' own.
 import json
 import test_tabs { css }
-import ./fixtures { Draft, after_matters, forget, holding, open_saved, saved_game, stores_shown }
-import ./rules/players { play_until }
 import ./rules/times { Times }
+import ./testing/by_hand { after_matters, holding }
+import ./testing/drafts { draft_of }
+import ./testing/players { play_until }
+import ./testing/tabs { forget, open_saved, saved_game, stores_shown }
 
 with test_tabs
 
@@ -31,7 +33,7 @@ test "an older game hears what's still to come, and leaving settles what was mis
 
 test "an older game that's already at the funeral has missed that life's hearing" {
   saga = after_matters(5, [1, 3, 4], [(1, :brick_debt)], holding(5, 7, 6))
-  var draft = json.decode<Draft>(json.encode(saga))
+  var draft = draft_of(saga)
   draft.stage = :dead(Times {})
   tab = open_saved(json.encode(draft))
   forget(tab, "Kira")

@@ -2,9 +2,10 @@
 import json
 import random
 import test_tabs { BrowserTab, css, open_tab }
-import ./fixtures { as_dunu, forget, hardest, open_game, saved_game }
-import ./rules/chronicle { facing }
-import ./rules/players { play_until }
+import ./testing/by_hand { as_dunu, hardest }
+import ./testing/chronicle { chronicle_facing }
+import ./testing/players { play_until }
+import ./testing/tabs { forget, open_game, saved_game }
 
 with test_tabs
 
@@ -14,7 +15,7 @@ fn heading(tab: BrowserTab) -> Text { tab.texts(css("#telling"))[0] }
 
 // At the third life's first matter, the hand is opened while storage is full.
 fn with_an_unsaved_move(dismisses: Bool) -> BrowserTab {
-  tab = open_game(facing(3, :empty_basket))
+  tab = open_game(chronicle_facing(3, :empty_basket))
   tab.set_storage_full(true)
   tab.click(css(".way-open"))
   expect heading(tab) == "It went badly" and tab.screen().contains(warning)
@@ -131,6 +132,6 @@ test "with room a move is saved, unless its tab is behind and catches up" {
 test "a tab that couldn't save puts the focus on the game that it catches up with" {
   tab = with_an_unsaved_move(true)
   tab.focus("How to play")
-  tab.store(:local, "saga", json.encode(facing(2, :two_suitors)))
+  tab.store(:local, "saga", json.encode(chronicle_facing(2, :two_suitors)))
   expect heading(tab) == "The silent brother" and tab.is_focused(css("#telling"))
 }

@@ -1,10 +1,10 @@
 // Plain models, written from the rules in README.md. The one of hearings and leaving shares none of
 // the game's prices or sums, and takes the game's word only for what a matter brings.
 import random
+import ../testing/players { Forgetting, Player }
 import ./counsel { whose_word }
 import ./estate { Answer, Legacy }
 import ./matter { Matter }
-import ./players { Forgetting, Player }
 import ./saga { Move, Saga }
 import ./stores { Store }
 import ./times { Times }

@@ -1,9 +1,10 @@
 // The rules for names, and then what the page does with them.
 import json
 import test_tabs { css, open_tab }
-import ../fixtures { forget, holding, last_funeral, open_game, open_saved, saved_game }
-import ./chronicle { chronicle_at, facing }
-import ./players { play_until }
+import ../testing/by_hand { holding, last_funeral }
+import ../testing/chronicle { chronicle_at, chronicle_facing }
+import ../testing/players { play_until }
+import ../testing/tabs { forget, open_game, open_saved, saved_game }
 import ./saga { Saga }
 
 fn as_heir_of(founder: Str) -> Saga {
@@ -113,7 +114,7 @@ test "a name that ends by setting the direction of text is taken, and passes non
   tab.click("Climb down the ladder")
   expect tab.texts(css(".telling .kicker"))[0].starts_with("Ilu, aged 16")
 
-  tab.store(:local, "saga", json.encode(facing(3, :empty_basket)).replace("Ama", name))
+  tab.store(:local, "saga", json.encode(chronicle_facing(3, :empty_basket)).replace("Ama", name))
   expect tab.texts(css(".whose-word")) == ["Ilu urged it."]
 
   tab.store(:local, "saga", json.encode(last_funeral(holding(4, 9, 8))).replace("Oren", name))

@@ -1,17 +1,13 @@
 import json
 import random
-import ../fixtures { holding, life_ending }
+import ../testing/by_hand { holding, life_ending }
+import ../testing/players { Forgetting, Player, at_death_of, play_out, play_until }
 import ./estate { Legacy }
-import ./players { Forgetting, Player, play_out, play_until }
 
 fn at_first_wall() -> Saga {
   var saga = Saga()
   expect saga.play(:begin("Ama"), 0)
   saga
-}
-
-fn at_death_of(life: Int, seed: Int) -> Saga {
-  play_until(:seer, seed, saga => saga.stage is :dead(_) and saga.lineage.living.number == life)
 }
 
 test "a wall that goes well wins standing and costs grain" {
@@ -29,7 +25,7 @@ test "a matter can't be settled twice" {
 }
 
 test "the founder's wall stands after the founder is forgotten" (seed: u16) {
-  var saga = at_death_of(4, seed)
+  var saga = at_death_of(4, seed: seed)
   bequests = saga.bequests
   expect not saga.play(:bury(none), 0)
   expect saga.play(:bury(1), 0) and saga.play(:begin("Heir"), 0)
@@ -38,7 +34,7 @@ test "the founder's wall stands after the founder is forgotten" (seed: u16) {
 }
 
 test "a name that has just been let go isn't offered to a later heir" {
-  var saga = at_death_of(4, 0)
+  var saga = at_death_of(4)
   name = copy saga.lineage.ancestors[1].name
   expect saga.play(:bury(2), 0)
   saga = play_until(:seer, 0, it => it.stage is :dead(_), from: saga)

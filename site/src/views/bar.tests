@@ -1,5 +1,6 @@
 import test_tabs { css }
-import ../fixtures { holding, open_as_dunu }
+import ../testing/by_hand { holding }
+import ../testing/tabs { open_as_dunu }
 
 with test_tabs
 

@@ -1,6 +1,6 @@
 import test_tabs { css }
-import ../fixtures { open_game }
-import ../rules/chronicle { chronicle_at }
+import ../testing/chronicle { chronicle_at }
+import ../testing/tabs { open_game }
 
 with test_tabs
 

@@ -1,14 +1,14 @@
 import test_tabs { css, open_tab }
-import ../fixtures { forget, hardest, holding, last_funeral, open_as_dunu, open_game, stores_shown }
 import ../rules/matter { Matter }
 import ../rules/story { Way }
+import ../testing/by_hand { hardest, holding, last_funeral }
+import ../testing/tabs { forget, open_as_dunu, open_game, stores_shown }
 
 with test_tabs
 
 test "a house that can't pay its dues dies out, and another can be founded" {
   tab = open_as_dunu(:dead(hardest), stores: Stores { grain: 1, kin: 3, standing: 2 })
-  tab.click("Forget Kira")
-  tab.click("Let the name go")
+  forget(tab, "Kira")
   expect tab.texts(css("#telling")) == ["The hearth goes cold"]
   expect tab.texts(css(".entries li")).last() == "The house couldn't pay, so people left −1 kin"
   expect tab.has_text(css(".dig"), "finds 4 burials, 1 added wall and 1 knotted cord.")
@@ -62,8 +62,7 @@ test "eight lives are played to the end, and the founder is remembered through t
     if life <= 3 {
       tab.click("Bury Life {life} under the floor")
     } else {
-      tab.click("Forget Life {life - 2}")
-      tab.click("Let the name go")
+      forget(tab, "Life {life - 2}")
     }
   }
 

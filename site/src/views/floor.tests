@@ -1,8 +1,9 @@
 import json
 import test_tabs { css, open_tab }
-import ../fixtures { hardest, open_as_dunu, open_game }
-import ../rules/chronicle { chronicle_at }
-import ../rules/players { play_until }
+import ../testing/by_hand { dry, hardest }
+import ../testing/chronicle { chronicle_at }
+import ../testing/players { at_matter }
+import ../testing/tabs { forget, open_as_dunu, open_game }
 
 with test_tabs
 
@@ -109,8 +110,7 @@ test "a forgotten name is nowhere on the page or in what's saved, but its oath i
   tab.click("Forget Ama")
   tab.click("Not yet")
   expect tab.screen().contains("Ama")
-  tab.click("Forget Ama")
-  tab.click("Let the name go")
+  forget(tab, "Ama")
   expect tab.texts(css(".grave h3"))
     == ["Besh the second life", "Kira the third life", "Dunu the fourth life"]
   saved = tab.stored(:local, "saga") else panic("the game should be saved")
@@ -130,8 +130,7 @@ test "an answer that another tab has overtaken forgets nobody" {
   tab = open_as_dunu(:dead(hardest))
   tab.click("Forget Ama")
   other = open_tab("/")
-  other.click("Forget Besh")
-  other.click("Let the name go")
+  forget(other, "Besh")
   other.click("Climb down the ladder")
   for _ in 0..4 {
     other.click(css(".way-joined"))
@@ -147,7 +146,7 @@ test "an answer that another tab has overtaken forgets nobody" {
 
 test "when another tab has played on to a later matter, only those who are left speak" {
   tab = open_as_dunu(:facing(:empty_basket))
-  later = play_until(:seer, 0, saga => saga.stage is :facing(_) and saga.tally.settled == 28)
+  later = at_matter(29)
   tab.store(:local, "saga", json.encode(later))
   speakers = tab.texts(css(".whisper")).map(whisper => copy whisper.cut(' ').0)
   expect speakers.sorted() == later.lineage.ancestors.map(ancestor => ancestor.name).sorted()

@@ -1,12 +1,10 @@
-import json
 import test_tabs { css }
-import ../fixtures {
-  Draft, dry, forget, hardest, holding, last_funeral, life_ending, open_as_dunu, open_game,
-  stores_shown,
-}
 import ../rules/estate { Legacy }
 import ../rules/lineage { Life }
 import ../rules/stores { Stores }
+import ../testing/by_hand { dry, hardest, holding, last_funeral, life_ending }
+import ../testing/drafts { draft_of }
+import ../testing/tabs { forget, open_as_dunu, open_game, stores_shown }
 
 with test_tabs
 
@@ -49,14 +47,14 @@ test "after a hearing, a grave can witness only what was kept, on leaving" {
 test "a funeral lists the very account that the heir begins with" {
   (life, graves, name) = each<(Int, List<Int>, Str)>((2, [1], "Besh"), (3, [1, 2], "Kira"))
   saga = life_ending(life, graves, [(1, :brick_debt), (2, :storeroom)], holding(5, 7, 6))
-  var draft = json.decode<Draft>(json.encode(saga))
+  var draft = draft_of(saga)
   draft.stage = :dead(dry)
   if life == 3 {
     live_in(edit draft.lineage.ancestors[1], dry)
     live_in(edit draft.lineage.living, Times {})
   }
 
-  tab = open_game(draft.read() else panic("it should be read"))
+  tab = open_game(draft.game())
   dues: List<Text> = [
     "Barley to the Aurochs, for their bricks −1 grain",
     "The storeroom wall +1 grain",
@@ -83,11 +81,10 @@ test "a funeral warns of dues that will end the house" {
 }
 
 test "a funeral says so when nothing is due" {
-  var draft =
-    json.decode<Draft>(json.encode(life_ending(5, [1, 3, 4], [(1, :brick_debt)], Stores {})))
+  var draft = draft_of(life_ending(5, [1, 3, 4], [(1, :brick_debt)], Stores {}))
   draft.bequests[0].answer = :end
   draft.stage = :dead(Times {})
-  tab = open_game(draft.read() else panic("it should be read"))
+  tab = open_game(draft.game())
   expect tab.is_visible("Nothing is due.")
   forget(tab, "Ama")
   expect stores_shown(tab) == "6, 8, 6"

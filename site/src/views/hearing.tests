@@ -1,8 +1,7 @@
 import test_tabs { BrowserTab, css }
-import ../fixtures {
-  after_matters, forget, holding, life_ending, open_game, saved_game, stores_shown,
-}
 import ../rules/estate { Answer, Legacy }
+import ../testing/by_hand { after_matters, dry, holding, life_ending }
+import ../testing/tabs { forget, open_game, saved_game, stores_shown }
 
 with test_tabs
 

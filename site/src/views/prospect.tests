@@ -1,12 +1,13 @@
 // What a wall or an oath is said to give and take, on its choice and in the mound.
 import test_tabs { css }
-import ../fixtures { choice_that_leaves, facing_last, forget, holding, open_game, stores_shown }
 import ../rules/estate { Legacy }
+import ../testing/by_hand { about_to_make, choice_that_leaves, holding }
+import ../testing/tabs { forget, open_game }
 
 with test_tabs
 
 test "the eighth life's wall gives its price on leaving, whoever is forgotten" {
-  tab = open_game(facing_last(8, :storeroom))
+  tab = open_game(about_to_make(8, :storeroom))
   wall = css(".choice", showing: "Wall off a storeroom and seal it in")
   expect tab.texts(css(".choice .terms")) == ["A wall: −2 grain now, +3 grain on leaving"]
   expect tab.count(css(".choice .outlook")) == 0
@@ -19,7 +20,7 @@ test "the eighth life's wall gives its price on leaving, whoever is forgotten" {
 }
 
 test "the seventh life's wall still gives in each later life" {
-  tab = open_game(facing_last(7, :storeroom))
+  tab = open_game(about_to_make(7, :storeroom))
   expect tab.texts(css(".choice .terms")) == ["A wall: −2 grain now, +1 grain each later life"]
   expect tab.texts(css(".choice .outlook")) == ["To be settled on leaving"]
   tab.click(css(".choice", showing: "Wall off a storeroom and seal it in"))
@@ -42,7 +43,7 @@ test "on leaving, an oath takes from its own store, and every wall gives grain" 
       "Given up with a witness: The room on the roof +3 grain",
     ),
   )
-  tab = open_game(facing_last(8, legacy))
+  tab = open_game(about_to_make(8, legacy))
   expect tab.has_text(css(".choice", showing: label), terms)
   tab.click(css(".choice", showing: label))
   tab.click("Let the years pass")
@@ -51,7 +52,7 @@ test "on leaving, an oath takes from its own store, and every wall gives grain" 
 }
 
 test "a house that goes cold in its eighth life is promised nothing by that life's wall" {
-  tab = open_game(facing_last(8, :own_wall, stores: holding(0, 1, 0)))
+  tab = open_game(about_to_make(8, :own_wall, stores: holding(0, 1, 0)))
   tab.click(css(".way-closed"))
   tab.click("Let the years pass")
   expect tab.texts(css("#telling")) == ["The hearth goes cold"]
@@ -61,7 +62,7 @@ test "a house that goes cold in its eighth life is promised nothing by that life
 test "every wall and oath brings what its terms and the mound said, when they said" {
   set_time_limit(120s)
   (life, legacy) = (each(7, 8), Legacy.all[each(0..14)])
-  tab = open_game(facing_last(life, legacy, stores: holding(9, 9, 9)))
+  tab = open_game(about_to_make(life, legacy, stores: holding(9, 9, 9)))
   choice = ".way-{choice_that_leaves(legacy).1.name}"
   terms = tab.texts(css("{choice} .terms"))[0]
   tab.click(css(choice))

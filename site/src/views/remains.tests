@@ -1,6 +1,7 @@
 import test_tabs { css, open_tab }
-import ../fixtures { forget, hardest, holding, last_funeral, life_ending, open_as_dunu, open_game }
 import ../rules/estate { Legacy }
+import ../testing/by_hand { hardest, holding, last_funeral, life_ending }
+import ../testing/tabs { forget, open_as_dunu, open_game }
 
 with test_tabs
 
@@ -23,8 +24,7 @@ test "a forgotten ancestor's layer loses its name and keeps its oath" {
   ]
   expect tab.texts(css(".layer h3")) == ["Besh the second life", "Ama the first life"]
   expect tab.texts(css(".layer li")) == left
-  tab.click("Forget Ama")
-  tab.click("Let the name go")
+  forget(tab, "Ama")
   expect tab.texts(css(".layer h3")) == ["Besh the second life", "Someone the first life"]
   expect tab.texts(css(".layer li")) == left
   expect tab.count(css(".nameless")) == 1
@@ -32,8 +32,7 @@ test "a forgotten ancestor's layer loses its name and keeps its oath" {
 
 test "someone who left nothing is still found as bones" {
   tab = open_as_dunu(:dead(hardest))
-  tab.click("Forget Kira")
-  tab.click("Let the name go")
+  forget(tab, "Kira")
   expect tab.texts(css(".forgotten h3")) == ["Someone the third life"]
   expect tab.texts(css(".forgotten p")) == ["No name, no advice, and nothing left but bones."]
 }

@@ -1,6 +1,7 @@
 import test_tabs { css, open_tab }
-import ../fixtures { hardest, open_as_dunu }
 import ../rules/stores { Stores }
+import ../testing/by_hand { hardest }
+import ../testing/tabs { forget, open_as_dunu }
 
 with test_tabs
 
@@ -27,8 +28,7 @@ test "the house has a jar for each grain, a person for each kin and a hand for e
 test "a wall and a cord stay in the picture when their makers are forgotten" {
   name = each("Ama", "Besh")
   tab = open_as_dunu(:dead(hardest))
-  tab.click("Forget {name}")
-  tab.click("Let the name go")
+  forget(tab, name)
   expect tab.count(css(".cord")) == 1 and tab.count(css(".cord.life-1")) == 1
   expect tab.count(css(".wall")) == 1 and tab.count(css(".wall.life-2 .sheaves")) == 1
 }

@@ -1,10 +1,11 @@
 import json
 import test_tabs { BrowserTab, css, wait }
-import ../fixtures { as_dunu, forget, open_game, open_saved }
-import ../rules/chronicle { chronicle_at, facing }
 import ../rules/counsel { whose_word }
-import ../rules/players { Player, play_until }
 import ../rules/saga { Saga }
+import ../testing/by_hand { as_dunu }
+import ../testing/chronicle { chronicle_at, chronicle_facing }
+import ../testing/players { Player, play_until }
+import ../testing/tabs { forget, open_game, open_saved }
 
 with test_tabs
 
@@ -35,7 +36,7 @@ test "the founder took nobody's word" {
 test "an outcome names only someone who spoke about the way that was chosen" {
   (way, expected) =
     each<(Str, List<Text>)>(("open", ["Ama urged it."]), ("closed", []), ("joined", []))
-  tab = open_game(facing(2, :empty_basket))
+  tab = open_game(chronicle_facing(2, :empty_basket))
   tab.click(css(".way-{way}"))
   expect tab.is_visible("It went well") == (way == "open") and lines(tab, "main") == expected
   expect lines(tab, ".telling") == expected
@@ -56,7 +57,7 @@ test "a memory has its line at the funeral, and on the grave as the heir is name
 }
 
 test "a warning that was ignored is named, and costs what it did before" {
-  tab = open_game(facing(2, :two_suitors))
+  tab = open_game(chronicle_facing(2, :two_suitors))
   tab.click(css(".way-closed"))
   expect lines(tab, ".telling") == ["Ama warned against it."]
   expect tab.texts(css(".entries li"))
@@ -64,7 +65,7 @@ test "a warning that was ignored is named, and costs what it did before" {
 }
 
 test "advice is followed by its own memory's line, and not by the present matter's" {
-  tab = open_game(facing(3, :empty_basket))
+  tab = open_game(chronicle_facing(3, :empty_basket))
   expect tab.texts(css(".life-2 blockquote + .whose-word")) == ["Ama urged it."]
   expect lines(tab, "main") == ["Ama urged it."]
     and not tab.has_text(css(".life-2 blockquote"), "urged")
@@ -77,7 +78,7 @@ test "advice is followed by its own memory's line, and not by the present matter
 }
 
 test "those who urged come before those who warned" {
-  tab = open_game(facing(4, :empty_basket))
+  tab = open_game(chronicle_facing(4, :empty_basket))
   tab.click(css(".way-open"))
   expect tab.is_visible("It went badly")
   expect lines(tab, ".telling") == ["Ama and Eshi urged it. Kira warned against it."]
@@ -91,7 +92,7 @@ test "a line is the same when the dead cancel out, and standing doesn't change" 
 }
 
 test "three wide names wrap on a phone" {
-  saved = json.encode(facing(4, :two_suitors))
+  saved = json.encode(chronicle_facing(4, :two_suitors))
   (ama, eshi, kira) = ("W".repeat(12), "M".repeat(12), "WM".repeat(6))
   tab = open_saved(saved)
   tab.resize(360, 740)
@@ -144,7 +145,7 @@ test "the graves have their lines at the ending" {
 }
 
 test "the matter and three voices with their lines fit a laptop's window together" {
-  tab = open_game(facing(4, :two_suitors))
+  tab = open_game(chronicle_facing(4, :two_suitors))
   tab.resize(1280, 800)
   wait(2s)
   expect lines(tab, ".floor").size == 2

@@ -1,10 +1,11 @@
-// Ways of playing, for tests that need a game to have been played.
+// Ways of playing. Use one when any game will do, or when a rule should hold in all of them. What
+// happens depends on the seed, so a test reads the names and the matters from the game.
 import random { Rng }
-import ./counsel { custom }
-import ./estate { Answer, Bequest }
-import ./matter { Matter }
-import ./saga { Move, Saga }
-import ./story { Way }
+import ../rules/counsel { custom }
+import ../rules/estate { Answer, Bequest }
+import ../rules/matter { Matter }
+import ../rules/saga { Move, Saga }
+import ../rules/story { Way }
 
 // The seer knows what will go well, and the fool picks what won't. The thinker follows only advice
 // that still fits the times, and the pious one follows all of it.
@@ -88,3 +89,12 @@ pub fn play_until(
 }
 
 pub fn play_out(player: Player, seed: Int) -> Saga { play_until(player, seed, _ => false) }
+
+pub fn at_death_of(life: Int, seed: Int = 0) -> Saga {
+  play_until(:seer, seed, saga => saga.stage is :dead(_) and saga.lineage.living.number == life)
+}
+
+// The first matter of a game is number 1.
+pub fn at_matter(number: Int) -> Saga {
+  play_until(:seer, 0, saga => saga.stage is :facing(_) and saga.tally.settled == number - 1)
+}

@@ -1,30 +1,16 @@
-// A game that is written out by hand, so that what the page should show can be worked out by hand.
-import json { Json }
-import test_tabs { BrowserTab, css, open_tab }
-import ./rules/estate { Bequest, Legacy }
-import ./rules/lineage { Life, Memory }
-import ./rules/matter { Matter }
-import ./rules/saga { Saga }
-import ./rules/stage { Stage }
-import ./rules/stores { Stores, reckon }
-import ./rules/story { Way }
-import ./rules/tally { Tally }
-import ./rules/times { Times }
-
-// A game as it's saved, but with no rules, so that a test can write anything in it.
-pub data Draft {
-  lineage: DraftLineage,
-  bequests: List<Bequest>,
-  stores: Stores,
-  stage: Stage,
-  tally: Tally,
-}
-
-pub data DraftLineage { living: Life, ancestors: List<Life> }
-
-pub Draft is Json
-
-pub fn Draft.read(self) -> Saga? { json.try_decode<Saga>(json.encode(self)) }
+// Games that are written out by hand. Use one when a test needs just these stores, graves, walls or
+// oaths, so that what the page should show can be worked out by hand. Each passes as a save, but
+// was never played, so its tally and its past accounts are made up.
+import ../rules/estate { Bequest, Legacy }
+import ../rules/lineage { Life, Memory }
+import ../rules/matter { Matter }
+import ../rules/saga { Saga }
+import ../rules/stage { Stage }
+import ../rules/stores { Stores, reckon }
+import ../rules/story { Way }
+import ../rules/tally { Tally }
+import ../rules/times { Times }
+import ./drafts { Draft, DraftLineage, draft_of }
 
 fn lived(number: Int, name: Str, times: Times, choices: [(Matter, Way)]) -> Life {
   memories =
@@ -70,7 +56,7 @@ pub fn as_dunu(stage: Stage, stores: Stores = Stores {}) -> Saga {
   }
 
   lineage = DraftLineage { living, ancestors: ancestors() }
-  Draft { lineage, bequests, stores, stage, tally }.read() else panic("no play could reach this")
+  Draft { lineage, bequests, stores, stage, tally }.game()
 }
 
 const names: List<Text> = ["Ama", "Besh", "Kira", "Dunu", "Eshi", "Ilka", "Oren", "Sef"]
@@ -116,19 +102,19 @@ pub fn after_matters(life: Int, graves: [Int], left: [(Int, Legacy)], stores: St
     tally: Tally { settled: life * 4 },
   }
 
-  draft.read() else panic("no play could reach this")
+  draft.game()
 }
 
 // A life at its fourth matter, which could leave this. The three before it are under the floor.
-pub fn facing_last(life: Int, legacy: Legacy, stores: Stores = Stores {}) -> Saga {
+pub fn about_to_make(life: Int, legacy: Legacy, stores: Stores = Stores {}) -> Saga {
   saga = after_matters(life, [life - 3, life - 2, life - 1], [], stores)
-  var draft = json.decode<Draft>(json.encode(saga))
+  var draft = draft_of(saga)
   matter = choice_that_leaves(legacy).0
   draft.lineage.living.memories.retain(memory => memory.matter != matter)
   draft.lineage.living.memories.truncate(3)
   draft.stage = :facing(matter)
   draft.tally.settled -= 1
-  draft.read() else panic("no play could reach this")
+  draft.game()
 }
 
 // The game of `after_matters` at its first hearing, or at the funeral if it has none.
@@ -144,28 +130,4 @@ pub fn last_funeral(stores: Stores) -> Saga {
     (1, :brick_debt), (5, :buttress), (6, :leopard_roof), (8, :drying_wall),
   ]
   life_ending(8, [5, 6, 7], left, stores)
-}
-
-pub fn stores_shown(tab: BrowserTab) -> Text { tab.texts(css(".store b")).join(", ") }
-
-pub fn saved_game(tab: BrowserTab) -> Saga {
-  json.try_decode<Saga>(tab.stored(:local, "saga") else "") else panic("a game should be saved")
-}
-
-pub fn forget(tab: BrowserTab, name: Str) {
-  tab.click("Forget {name}")
-  tab.click("Let the name go")
-}
-
-pub fn open_as_dunu(stage: Stage, stores: Stores = Stores {}) -> BrowserTab {
-  open_game(as_dunu(stage, stores: stores))
-}
-
-pub fn open_game(saga: Saga) -> BrowserTab { open_saved(json.encode(saga)) }
-
-pub fn open_saved(text: Str) -> BrowserTab {
-  tab = open_tab("/")
-  tab.store(:local, "saga", text)
-  tab.reload()
-  tab
 }

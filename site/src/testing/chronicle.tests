@@ -1,10 +1,12 @@
-// One house, played move by move, in which later lives meet the founder's matters again.
-import ../fixtures { dry, dry_and_crowded }
-import ./matter { Matter }
-import ./saga { Move, Saga }
-import ./stage { Stage }
-import ./story { Way }
-import ./times { Times }
+// One house, played move by move, in which later lives meet the founder's matters again. Use it
+// when a test needs to know who said what in a game that was really played. It reaches the sixth
+// life's hearing.
+import ../rules/matter { Matter }
+import ../rules/saga { Move, Saga }
+import ../rules/stage { Stage }
+import ../rules/story { Way }
+import ../rules/times { Times }
+import ./by_hand { dry, dry_and_crowded }
 
 // `forgets` is whoever makes room for this life at its funeral.
 data Plan { name: Text, times: Times, choices: List<(Matter, Way)>, forgets: Int? = none }
@@ -102,7 +104,7 @@ pub fn chronicle_at(life: Int, is_there: fn(Stage) -> Bool) -> Saga {
   saga
 }
 
-pub fn facing(life: Int, matter: Matter) -> Saga {
+pub fn chronicle_facing(life: Int, matter: Matter) -> Saga {
   chronicle_at(life, stage => stage == :facing(matter))
 }
 
