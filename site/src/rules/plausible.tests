@@ -35,18 +35,11 @@ fn heir_born() -> Saga {
 
 test "a game reads back after every move" (player: Player, seed: u16) {
   var saga = Saga(), rng = random.new(seed)
+  expect json.try_decode<Saga>(json.encode(saga)) == saga
   while player.move(saga, edit rng) is some(move) {
     expect saga.play(move, rng.below(1_000_000))
     expect json.try_decode<Saga>(json.encode(saga)) == saga
   }
-}
-
-const fifth_life: Str = embed "golden/fifth_life.json"
-
-test "a game that was saved before these rules were checked can be played to its end" {
-  saga = json.try_decode<Saga>(fifth_life) else panic("it should be read")
-  expect saga.lineage.forgotten() == [3] and saga.tally.settled == 18
-  expect play_until(:seer, 0, _ => false, from: saga).stage is :left(_)
 }
 
 test "a house can't have left before its eighth burial, or stay after it" {

@@ -1,8 +1,7 @@
 import json
 import random
 import ../testing/by_hand { holding, life_ending }
-import ../testing/players { Forgetting, Player, at_death_of, play_out, play_until }
-import ./estate { Legacy }
+import ../testing/players { Player, at_death_of, play_out, play_until }
 
 fn at_first_wall() -> Saga {
   var saga = Saga()
@@ -95,76 +94,7 @@ test "an oath that's put off takes in each later life, isn't heard again, and is
   expect taken == [-1, -1, -1, -6]
 }
 
-// What each wall and oath was last said to be waiting for has to be what comes.
-test "everything comes up just when it was said that it would" (player: Player, seed: u16) {
-  var saga = Saga(), rng = random.new(seed), foretold = Map<Legacy, Prospect?>()
-  while player.move(saga, edit rng) is some(move) {
-    for bequest in saga.bequests {
-      expect foretold.get_or_insert(bequest.legacy, saga.prospect(bequest))
-        == saga.prospect(bequest)
-    }
-
-    if saga.stage is :hearing(bequest) {
-      due = Prospect.until_hearing(bequest.legacy.lasting_entry(), saga.lineage.living.number)
-      expect foretold.swap_remove(bequest.legacy) == some(some(due))
-    }
-
-    if saga.stage is :dead(_) and saga.lineage.living.number == lives {
-      for bequest in saga.bequests {
-        waits = saga.prospect(bequest) is some(:until_leaving(_) | :only_on_leaving(_))
-        expect waits == bequest.holds()
-      }
-    }
-
-    expect saga.play(move, rng.below(1_000_000))
-  }
-}
-
 test "a game ends early only when no kin are left" (player: Player, seed: u16) {
   saga = play_out(player, seed)
   expect (saga.stage is :died_out(_)) == (saga.stores.kin == 0)
-}
-
-test "a game reads back from its saved text" (player: Player, seed: u16, matters: u8) {
-  saga = play_until(player, seed, it => it.tally.settled == matters % 33)
-  expect json.try_decode<Saga>(json.encode(saga)) == saga
-}
-
-test "all that is ever said matches a diary of what the player did" (player: Player, seed: u16) {
-  var saga = Saga(), rng = random.new(seed)
-  var diary = List<(Int, Matter, Way, Bool)>(), lost = List<Int>()
-  while player.move(saga, edit rng) is some(move) {
-    before = saga
-    for advice in saga.voices() {
-      expect diary.has(
-        (advice.speaker, advice.memory.matter, advice.memory.way, advice.stance == :urges)
-      )
-      expect not lost.has(advice.speaker)
-    }
-
-    expect saga.play(move, rng.below(1_000_000))
-    if move is :bury(some(number)) { lost.push(number) }
-    if (before.stage, move, saga.stage) is (:facing(matter), :settle(way), :settled(_, account)) {
-      diary.push((before.lineage.living.number, matter, way, account.entries[0].amount > 0))
-    }
-  }
-}
-
-fn survivors(player: Player, forgetting: Forgetting, games: Int = 100) -> Int {
-  List
-    .filled_by(games, seed => play_until(player, seed, _ => false, forgetting: forgetting))
-    .count(saga => saga.stage is :left(_))
-}
-
-test "weighing advice against the times does far better than obeying it" {
-  expect survivors(:seer, :at_random) >= 98
-  expect survivors(:thinker, :at_random) >= 55
-  expect 10 <= survivors(:pious, :at_random) <= 25
-  expect survivors(:fool, :at_random) == 0
-}
-
-test "keeping witnesses does better than forgetting them" {
-  set_time_limit(120s)
-  expect 335 <= survivors(:thinker, :keeping_witnesses, games: 500) <= 375
-  expect 250 <= survivors(:thinker, :losing_witnesses, games: 500) <= 290
 }

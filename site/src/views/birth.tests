@@ -1,6 +1,7 @@
 import test_tabs { css }
+import ../testing/by_hand { hardest }
 import ../testing/chronicle { chronicle_at }
-import ../testing/tabs { open_game }
+import ../testing/tabs { forget, open_as_dunu, open_game }
 
 with test_tabs
 
@@ -14,4 +15,11 @@ test "a life begins with news of the times, under a heading that says if the hou
   expect tab.texts(css("#telling")) == [heading]
   expect tab.texts(css("#telling + p"))
     == ["{news} The household is yours now, with all that the dead have built and promised."]
+}
+
+test "a new life is told how the times have turned" {
+  tab = open_as_dunu(:dead(hardest))
+  forget(tab, "Besh")
+  expect tab.texts(css("#telling")) == ["A new house on the old walls"]
+  expect tab.texts(css(".telling strong")) == ["The travelers have stopped coming."]
 }

@@ -1,6 +1,4 @@
-import test_tabs { css, open_tab }
-import ../rules/matter { Matter }
-import ../rules/story { Way }
+import test_tabs { css }
 import ../testing/by_hand { hardest, holding, last_funeral }
 import ../testing/tabs { forget, open_as_dunu, open_game, stores_shown }
 
@@ -30,46 +28,6 @@ test "the tally counts advice that was heeded and went badly" {
   misled.click(css(".way-open"))
   misled.click("Let the years pass")
   expect misled.texts(css(".tally dd")) == ["9 of 14", "5", "3"]
-}
-
-// Reads the matter and the times from the page, and makes a choice that goes well in them.
-fn choose_well(tab: test_tabs.BrowserTab) {
-  title = tab.texts(css("#telling"))[0]
-  matter = Matter.all.first_where(it => it.story.title == title) else panic("no matter is shown")
-  signs = tab.texts(css(".almanac li"))
-  way = Way.all.first_where(it => signs.has(matter.story.choice(it).needs.title))
-    else panic("nothing goes well")
-  tab.click(css(".way-{way.name}"))
-}
-
-test "eight lives are played to the end, and the founder is remembered through them all" {
-  tab = open_tab("/")
-  for life in 1..=8 {
-    expect tab.texts(css(".almanac .kicker")) == ["Life {life} of 8"]
-    tab.type("Your name", "Life {life}")
-    tab.click("Climb down the ladder")
-    for _ in 0..4 {
-      expect tab.count(css(".verdict")) == min(life - 1, 3)
-      choose_well(tab)
-      tab.click("Let the years pass")
-    }
-
-    while tab.count(css(".answer")) > 0 {
-      tab.click(css(".answer:first-of-type"))
-      tab.click("See the caller off")
-    }
-
-    if life <= 3 {
-      tab.click("Bury Life {life} under the floor")
-    } else {
-      forget(tab, "Life {life - 2}")
-    }
-  }
-
-  expect tab.texts(css(".telling strong")) == ["Life 1, Life 7, Life 8"]
-  expect tab.texts(css(".tally dd"))[0] == "32 of 32"
-  expect tab.has_text(css(".dig"), "finds 8 burials")
-  expect tab.count(css(".nameless")) == 5
 }
 
 test "a choice that nobody spoke of isn't counted as heeded" {

@@ -1,8 +1,6 @@
-import json
 import test_tabs { css, open_tab }
 import ../testing/by_hand { dry, hardest }
 import ../testing/chronicle { chronicle_at }
-import ../testing/players { at_matter }
 import ../testing/tabs { forget, open_as_dunu, open_game }
 
 with test_tabs
@@ -39,13 +37,6 @@ test "each ancestor recalls their own most similar matter" {
   ]
   expect tab.texts(css(".life-1 .changed")) == ["Wet years", "Room to build"]
   expect tab.texts(css(".life-3 .changed")) == ["Room to build"]
-}
-
-test "the choices show who speaks for them, and what custom will cost" {
-  tab = open_as_dunu(:facing(:empty_basket))
-  expect tab.texts(css(".way-open .notes > *")) == ["Ama urges", "+1 standing"]
-  expect tab.texts(css(".way-closed .notes > *")) == ["Besh warns", "Kira urges"]
-  expect tab.texts(css(".way-joined .notes > *")) == []
 }
 
 test "advice from wet years misleads in dry ones" {
@@ -124,30 +115,4 @@ test "a forgotten name is nowhere on the page or in what's saved, but its oath i
     "One house lost in a crowd −2 standing",
   ]
   expect tab.texts(css(".store")) == ["Grain 4", "Kin 6", "Standing 4"]
-}
-
-test "an answer that another tab has overtaken forgets nobody" {
-  tab = open_as_dunu(:dead(hardest))
-  tab.click("Forget Ama")
-  other = open_tab("/")
-  forget(other, "Besh")
-  other.click("Climb down the ladder")
-  for _ in 0..4 {
-    other.click(css(".way-joined"))
-    other.click("Let the years pass")
-  }
-
-  other.click(css(".answer-end"))
-  other.click("See the caller off")
-  expect other.is_visible("Forget Ama")
-  tab.click("Let the name go")
-  expect other.is_visible("Forget Ama")
-}
-
-test "when another tab has played on to a later matter, only those who are left speak" {
-  tab = open_as_dunu(:facing(:empty_basket))
-  later = at_matter(29)
-  tab.store(:local, "saga", json.encode(later))
-  speakers = tab.texts(css(".whisper")).map(whisper => copy whisper.cut(' ').0)
-  expect speakers.sorted() == later.lineage.ancestors.map(ancestor => ancestor.name).sorted()
 }

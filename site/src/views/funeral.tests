@@ -132,3 +132,13 @@ test "the eighth funeral moves the house, and with no heir to advise no sign is 
   expect tab.is_visible("The house has lasted")
   expect tab.count(css(".grave .signs li")) == 9 and tab.count(css(".grave .changed")) == 0
 }
+
+test "a funeral lists the life that has just ended" {
+  tab = open_as_dunu(:dead(hardest))
+  expect tab.texts(css(".telling .lessons li")) == [
+    "The painter of cranes: Joined hands went well Ama urged it.",
+    "Herders at the town's edge: Closed hand went well",
+    "She has come home: Open hand went well Ama and Besh urged it.",
+    "The low field: Joined hands went badly",
+  ]
+}

@@ -1,7 +1,11 @@
 // What a wall or an oath is said to give and take, on its choice and in the mound.
+import json
 import test_tabs { css }
 import ../rules/estate { Legacy }
-import ../testing/by_hand { about_to_make, choice_that_leaves, holding }
+import ../rules/lineage { Life }
+import ../testing/by_hand { about_to_make, as_dunu, choice_that_leaves, hardest, holding }
+import ../testing/drafts { draft_of }
+import ../testing/players { at_matter }
 import ../testing/tabs { forget, open_game }
 
 with test_tabs
@@ -76,4 +80,20 @@ test "every wall and oath brings what its terms and the mound said, when they sa
   expect terms.ends_with(", {later} {if has_left { "on leaving" } else { "each later life" }}")
   expect now.any(amount => terms.contains(": {amount} now,"))
   expect in_mound.contains(" {later} {if has_left { "on leaving" } else { "each life" }}")
+}
+
+test "a choice says when its wall or oath will be heard, or that leaving settles it" {
+  tab = open_game(at_matter(1))
+  expect tab.texts(css(".choice .outlook")) == List.filled(3, "To be heard in the fifth life")
+
+  fourth = as_dunu(:facing(:spoiled_seed))
+  tab.store(:local, "saga", json.encode(fourth))
+  expect tab.texts(css(".choice .outlook")) == ["To be heard in the eighth life"]
+
+  var fifth = draft_of(as_dunu(:dead(hardest)))
+  fifth.lineage.ancestors = fifth.lineage.ancestors[1..] + [fifth.lineage.living]
+  fifth.lineage.living = Life { number: 5, name: "Eshi", times: hardest }
+  fifth.stage = fourth.stage
+  tab.store(:local, "saga", json.encode(fifth))
+  expect tab.texts(css(".choice .outlook")) == ["To be settled on leaving"]
 }

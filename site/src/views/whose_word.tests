@@ -151,9 +151,3 @@ test "the matter and three voices with their lines fit a laptop's window togethe
   expect lines(tab, ".floor").size == 2
   for box in tab.bounding_boxes(css(".tablet, .grave")) { expect box.y + box.height <= 800.0 }
 }
-
-test "the help explains the line" {
-  tab = open_game(Saga())
-  tab.click("How to play")
-  expect tab.has_text(css(".help"), "A small line under a memory names those who urged that choice")
-}

@@ -1,6 +1,7 @@
-// Games that earlier builds saved. Those in rules/golden are those builds' own.
+// Games that earlier builds saved. Those in testing/golden are those builds' own.
 import json
 import test_tabs { css }
+import ./rules/saga { Saga }
 import ./rules/times { Times }
 import ./testing/by_hand { after_matters, holding }
 import ./testing/drafts { draft_of }
@@ -9,8 +10,8 @@ import ./testing/tabs { forget, open_saved, saved_game, stores_shown }
 
 with test_tabs
 
-const seventh_life: Str = embed "rules/golden/seventh_life.json"
-const departed: Str = embed "rules/golden/departed.json"
+const seventh_life: Str = embed "testing/golden/seventh_life.json"
+const departed: Str = embed "testing/golden/departed.json"
 
 test "an older game hears what's still to come, and leaving settles what was missed" {
   tab = open_saved(seventh_life)
@@ -56,7 +57,7 @@ test "an older game that was finished stays as it ended" {
 }
 
 // This one was saved after there were hearings, and before memories said whose word was taken.
-const third_life: Str = embed "rules/golden/third_life.json"
+const third_life: Str = embed "testing/golden/third_life.json"
 
 test "an older game at Kira's first matter loads as it was, and has its lines" {
   tab = open_saved(third_life)
@@ -70,4 +71,12 @@ test "an older game at Kira's first matter loads as it was, and has its lines" {
   expect tab.texts(css(".whose-word")) == ["Ama urged it."]
   tab.click(css(".way-open"))
   expect tab.texts(css(".telling .whose-word")) == ["Ama and Eshi urged it."]
+}
+
+const fifth_life: Str = embed "testing/golden/fifth_life.json"
+
+test "a game that was saved before saves were checked can be played to its end" {
+  saga = json.try_decode<Saga>(fifth_life) else panic("it should be read")
+  expect saga.lineage.forgotten() == [3] and saga.tally.settled == 18
+  expect play_until(:seer, 0, _ => false, from: saga).stage is :left(_)
 }
