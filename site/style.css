@@ -1,5 +1,6 @@
 @import "stet/look";
-@import "./styles/tablet.css";
+@import "./styles/telling.css";
+@import "./styles/choices.css";
 
 @palette { color: #a23c24; gray: warm }
 
