@@ -24,21 +24,29 @@ def at(saves, life, stage):
     return next(it for it in games if it["lineage"]["living"]["number"] == life and stage in it["stage"])
 
 
-def tickets_screens(saves):
+def tightest_screens(saves):
+    """Where there's least room: the name field, stores of two digits, the graves' lists and the
+    ending. These are always measured, whichever screens `covering` picks."""
     full = {**at(saves, 4, "facing"), "stores": {"grain": 10, "kin": 11, "standing": 10}}
     games = [at(saves, 4, "born"), full, at(saves, 4, "dead"), at(saves, 8, "dead"), at(saves, 9, "left")]
     return [renamed(json.dumps(game), "Temmi") for game in games]
 
 
-def rows(file, table):
-    """The cases of one of the tables in the rules."""
+def cases_of(table, file):
+    """The names that a save uses for the rows of one of the rules' tables. The built page doesn't
+    list them, a few games don't meet them all, and a list kept here would miss a new story. So
+    they're read from the source, where each row begins with its name."""
     source = pathlib.Path("site/src/rules", file).read_text()
-    return re.findall(r"^  (\w+)", source.split(f"pub table {table} ")[1].split("}")[0], re.M)
+    rows = source.split(f"pub table {table} ")[1].split("}")[0]
+    cases = re.findall(r"^  (\w+)", rows, re.M)
+    assert cases, f"{file} should have the rows of {table}"
+    return cases
 
 
 def every_story(tab, saves):
     """A save for each matter and each hearing, made by putting it in the place of another."""
-    for stage, cases in [("facing", rows("matter.stet", "Matter")), ("hearing", rows("estate.stet", "Legacy"))]:
+    stories = {"facing": cases_of("Matter", "matter.stet"), "hearing": cases_of("Legacy", "estate.stet")}
+    for stage, cases in stories.items():
         games = [game for game in map(json.loads, reversed(saves)) if stage in game["stage"]]
         for case in cases:
             edits = (
@@ -51,9 +59,14 @@ def every_story(tab, saves):
             yield save
 
 
+def words_on(tab, save):
+    tab.call("store", save)
+    return set(tab.call("wordsInPlace"))
+
+
 def covering(tab, saves):
     """A few of the saves, which between them show every word in every place that any does."""
-    unseen = {save: set(tab.call("wordsInPlace", save)) for save in saves}
+    unseen = {save: words_on(tab, save) for save in saves}
     while unseen:
         save = max(unseen, key=lambda it: len(unseen[it]))
         yield save
@@ -65,7 +78,7 @@ with open_page() as tab:
     first = tab.call("playHouse", True)
     played = first + [save for is_wise in (True, True, False) for save in tab.call("playHouse", is_wise)]
     assert "died_out" in json.loads(played[-1])["stage"], "the last house should go cold"
-    saves = [None, *tickets_screens(first), *covering(tab, [*played, *every_story(tab, played)])]
+    saves = [None, *tightest_screens(first), *covering(tab, [*played, *every_story(tab, played)])]
 
     faults = []
     for font_size, width in WINDOWS:

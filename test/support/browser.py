@@ -13,7 +13,7 @@ import sys
 import tempfile
 import threading
 
-HELPERS = pathlib.Path(__file__).with_name("page.js")
+IN_PAGE = [pathlib.Path(__file__).with_name(name) for name in ("drive.js", "measure.js")]
 
 
 class Tab:
@@ -36,7 +36,7 @@ class Tab:
         return next(message for message in self.replies if is_wanted(message))
 
     def call(self, function, *arguments):
-        """Calls one of the functions in page.js."""
+        """Calls one of the functions in drive.js or measure.js."""
         source = f"{function}(...{json.dumps(arguments)})"
         reply = self.send("Runtime.evaluate", expression=source, awaitPromise=True, returnByValue=True)
         if "exceptionDetails" in reply:
@@ -94,7 +94,8 @@ def open_page():
         try:
             tab = Tab(os.fdopen(commands, "wb"), messages(replies))
             tab.send("Page.enable")
-            tab.send("Page.addScriptToEvaluateOnNewDocument", source=HELPERS.read_text())
+            for script in IN_PAGE:
+                tab.send("Page.addScriptToEvaluateOnNewDocument", source=script.read_text())
             stillness = [{"name": "prefers-reduced-motion", "value": "reduce"}]
             tab.send("Emulation.setEmulatedMedia", features=stillness)
             tab.send("Page.navigate", url=f"http://127.0.0.1:{server.server_port}/")

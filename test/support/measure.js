@@ -1,23 +1,4 @@
-// What the scripts run inside the page.
-
-const all = selector => [...document.querySelectorAll(selector)];
-const one = selector => document.querySelector(selector);
-
-// Lets the page draw what has changed.
-const settle = () => new Promise(done => {
-  const { port1, port2 } = new MessageChannel();
-  port1.onmessage = () => done();
-  port2.postMessage(null);
-});
-
-// Returns what the form says of the name.
-async function typeName(name) {
-  const field = one(".naming input");
-  field.value = name;
-  field.dispatchEvent(new InputEvent("input", { bubbles: true }));
-  await settle();
-  return one("#name-fault").textContent;
-}
+// Measures what the page has drawn, and changes nothing. It uses `all` and `one` from drive.js.
 
 // Those of these characters that leave no ink in the page's font.
 function inkless(characters) {
@@ -28,61 +9,6 @@ function inkless(characters) {
     pen.fillText(character, 25, 30);
     return new Uint32Array(pen.getImageData(0, 0, 60, 50).data.buffer).every(pixel => pixel === 0);
   });
-}
-
-// The same luck on every run.
-let seed = 1;
-Math.random = () => (seed = (seed * 48271) % 2147483647) / 2147483647;
-crypto.getRandomValues = numbers => {
-  numbers.forEach((_, i) => numbers[i] = Math.floor(Math.random() * 2 ** 32));
-  return numbers;
-};
-
-const pick = items => items[Math.floor(Math.random() * items.length)];
-
-async function press(button) {
-  button.click();
-  await settle();
-}
-
-// Saves a game as another tab would, or clears it for null.
-async function store(save) {
-  if (save) localStorage.setItem("saga", save); else localStorage.removeItem("saga");
-  dispatchEvent(new StorageEvent("storage", { key: "saga", storageArea: localStorage }));
-  await settle();
-}
-
-// Returns false if the page can't read the save, and so still offers to found a house.
-async function show(save) {
-  await store(null);
-  await store(save);
-  return !save || one("#telling").textContent !== "A town with no streets";
-}
-
-// Plays a house to its end, and returns the save after each move. A wise player takes back any
-// choice that goes badly.
-async function playHouse(isWise) {
-  await store(null);
-  const saves = [];
-  while (!one(".tally")) {
-    await press(pick(all(".actions button, .forget")));
-    if (one("dialog .danger")) await press(one("dialog .danger"));
-    if (isWise && one(".telling .badly") && !one(".tally")) await store(saves.at(-1));
-    else saves.push(localStorage.getItem("saga"));
-  }
-  return saves;
-}
-
-// Runs a check on a saved game's screen, and on the question that it asks before forgetting.
-async function faultsOn(save, check) {
-  if (!await show(save)) throw new Error(`this save wasn't read: ${save}`);
-  const faults = window[check](document.body);
-  if (one(".forget")) {
-    await press(one(".forget"));
-    faults.push(...window[check](one("dialog")));
-    await press(one("dialog button:not(.danger)"));
-  }
-  return faults;
 }
 
 // Each match of a pattern in the text that's drawn, with its boxes and the block that it's in.
@@ -176,18 +102,10 @@ function layoutFaults(root) {
   return [...brokenWords(root), ...runTogether(root), ...unevenStores(), ...hiddenName()];
 }
 
-// The words on a saved game's screen, each with the kind of place that it's in.
-async function wordsInPlace(save) {
-  await store(save);
+// The words on the screen, each with the kind of place that it's in.
+function wordsInPlace() {
   return all("main :not(svg, svg *)").flatMap(element => [...element.childNodes]
     .filter(node => node.nodeType === Node.TEXT_NODE)
     .flatMap(node => node.data.match(/\S+/g) ?? [])
     .map(word => `${element.parentElement.classList[0]} ${element.localName} ${word}`));
-}
-
-async function faultsInDialog(opener, check) {
-  await press(one(`[aria-label="${opener}"]`));
-  const faults = window[check](one("dialog"));
-  await press(all("dialog button:not(.danger)").at(-1));
-  return faults;
 }
