@@ -3,9 +3,31 @@ import test_tabs { BrowserTab, css, open_tab }
 import ./rules/matter { Matter }
 import ./rules/story { Way }
 import ./testing/by_hand { hardest }
-import ./testing/tabs { forget, open_as_dunu }
+import ./testing/tabs { forget, heading, open_as_dunu, stores_shown }
 
 with test_tabs
+
+test "the first moves go as README.md shows them" {
+  tab = open_tab("/")
+  expect stores_shown(tab) == "6, 8, 6" and tab.value("Your name") == "Ama"
+  expect tab.texts(css(".almanac li")) == ["Wet years", "Room to build", "Busy paths"]
+  tab.click("Climb down the ladder")
+  expect heading(tab) == "The first wall"
+  tab.click(css(".choice", showing: "Build a thick wall that's all your own"))
+  expect heading(tab) == "It went well" and stores_shown(tab) == "4, 8, 8"
+  expect tab.texts(css(".why strong")) == ["the town had room to spare"]
+  expect tab.texts(css(".entries li"))
+    == ["It went well +2 standing", "Feeding the builders −2 grain"]
+  for _ in 0..3 {
+    tab.click("Let the years pass")
+    tab.click(css(".way-open"))
+  }
+
+  tab.click("Let the years pass")
+  tab.click("Bury Ama under the floor")
+  tab.click("Climb down the ladder")
+  expect tab.texts(css(".grave.speaking h3")) == ["Ama the first life"]
+}
 
 test "the first wall is built, paid for and judged" {
   tab = open_tab("/")

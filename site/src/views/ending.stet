@@ -72,4 +72,5 @@ view PlayAgain() {
 
 expect fortune(Stores { grain: 12, kin: 12, standing: 6 }) == "The first house of the new town"
 expect fortune(Stores { grain: 12, kin: 12, standing: 5 }) == "A good house, with jars to carry"
+expect fortune(Stores { grain: 6, kin: 6, standing: 6 }) == "A good house, with jars to carry"
 expect fortune(Stores { grain: 6, kin: 6, standing: 5 }) == "A thin house, but a living one"
