@@ -73,13 +73,13 @@ The proofs hold for any moves in any order, and any luck. They begin with the th
 
 These are proved too.
 
-- The stores change only by the account that's listed. Its amounts are those above, and any that were worked out beforehand are what you pay.
+- The stores stay within their limits, and change only by the account that's listed. Its amounts are those above, and a price that was worked out beforehand is the one that you pay.
 - A wall or an oath brings what was promised at its maker's burial. It stops only by your answer or on leaving, and then for good.
 - Hearings come in their turn, and change no memory or tally. A remembered maker always speaks at one, with their own memory of making the thing, and nobody else does.
 - A line starts with just those who urged that choice or warned against it, eldest first, and only the forgotten drop out. No move depends on a line.
-- The lives, the times and the cold hearth follow the rules above, and the heir gets the times that were foretold.
+- A life has four matters, and the house leaves after eight lives unless no kin are left. The times turn as described, and the heir gets those that were foretold.
 - The ending counts truly how many matters went well, how often you heeded the dead, and how often that went badly.
-- There's always a next matter, and it has a choice that goes well and one that goes badly. A life meets all three topics before it repeats one, and never meets a matter twice, or one that has already left a wall or an oath.
+- There's always a next matter, and in any times it has a choice that goes well and one that goes badly. A life meets all three topics before it repeats one, and never meets a matter twice, or one that has already left a wall or an oath.
 - No move crashes the rules, or makes a game that fails the checks on a save. One is refused only if it's out of turn, has a faulty name, or forgets someone who can't be forgotten.
 - Some question gets a yes before the page forgets anyone, or abandons a house that's still going. This rests on Stet's experimental model of a page.
 
@@ -89,7 +89,7 @@ The proofs take the stories and the tables as written, including which times eac
 
 - Page tests check all that's drawn, including the ending's rank and the dig's counts, and that each button asks the right question and makes the right move.
 - Whole games are compared with plain models, each forecast with what then happens, and each line's words with a diary.
-- Saving is tested with damaged saves, older builds' saves, full storage and two tabs. No button changes a game that its tab wasn't showing, and nothing of a forgotten name or its memories stays on the page or in the save.
+- Saving is tested with damaged saves, older builds' saves, full storage and two tabs. No button or yes changes a game that its tab wasn't showing, and nothing of a forgotten name or its memories stays on the page or in the save.
 - The rules for names, the odds of each matter and the choice between equally like memories are tested.
 - Scripts check in Chromium, with the installed fonts, that no word is split, sticks out or runs into another, that no name turns the text around it, and that no inkless mark passes as a name. They try six windows, and slow/every_size.sh tries more.
 - The balance was measured over 10,000 games for each kind of player, and the tests repeat that on 100 or 500. One who weighs advice against the times lasts about 71 games in 100 by keeping their witnesses, 63 by forgetting at random, and 54 by forgetting their witnesses. Forgetting at random, one who simply obeys lasts 18, and one whose every matter goes well lasts 98, since oaths can still ruin them. They all pay an oath unless that takes the last of the kin, and keep a wall only if it has a witness.
